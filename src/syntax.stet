@@ -1,0 +1,122 @@
+// Reads one line of a config file. README.md describes the format.
+import scan { Scanner }
+import ./values { Change, Value }
+
+pub type Statement = blank | include(path: Text) | assign(key: Text, change: Change)
+
+// The message never quotes the line, which may hold a secret.
+pub data Malformed { message: Text }
+
+const blanks = ascii_set(" \t")
+
+const key_characters =
+  ascii_set_where(c => { c is 'a'..='z' | 'A'..='Z' | '0'..='9' | '_' | '-' | '.' })
+
+// What ends a text that has no quotes, besides a comment and the end of the line.
+const no_delimiters = ascii_set("")
+const list_delimiters = ascii_set(",]")
+const quote_or_escape = ascii_set("\"\\")
+
+pub fn parse_line(line: Str) -> Statement fails Malformed {
+  // An editor may show a stray CR as a line break, and so show a setting that we'd never read.
+  if line.bytes.any(byte => (byte < ' ' and byte != '\t') or byte == 0x7f) {
+    fail Malformed { message: "the line has a control character" }
+  }
+
+  var input = scan.new(line)
+  if is_finished(edit input) { return :blank }
+  statement = parse_statement(edit input)
+  if not is_finished(edit input) { fail Malformed { message: "expected the end of the line" } }
+  statement
+}
+
+// Skips blanks, and says whether only a comment or nothing is left.
+fn is_finished(edit input: Scanner) -> Bool {
+  input.skip_while(blanks)
+  input.is_at_end() or input.peek_byte() == '#'
+}
+
+fn parse_statement(edit input: Scanner) -> Statement {
+  key = input.eat_while(key_characters)
+  if key.is_empty() { fail Malformed { message: "expected a key or an include" } }
+  input.skip_while(blanks)
+
+  if key == "include" { return :include(parse_path(edit input)) }
+  if input.eat("=") { return :assign(key, :set(parse_value(edit input))) }
+  if not input.eat("+=") { fail Malformed { message: "expected = or += after the key" } }
+  :list(items) = parse_value(edit input) else fail Malformed { message: "expected a list after +=" }
+  :assign(key, :extend(items))
+}
+
+fn parse_path(edit input: Scanner) -> Text {
+  // If this set a key named include, the file that was meant would silently be left out.
+  if input.eat("=") or input.eat("+=") { fail Malformed { message: "include takes no = or +=" } }
+  if is_finished(edit input) { fail Malformed { message: "expected a path after include" } }
+  parse_text(edit input, no_delimiters)
+}
+
+fn parse_value(edit input: Scanner) -> Value {
+  input.skip_while(blanks)
+  if input.eat("[") {
+    :list(parse_items(edit input))
+  } else {
+    :text(parse_text(edit input, no_delimiters))
+  }
+}
+
+// Reads what follows a list's opening bracket.
+fn parse_items(edit input: Scanner) -> List<Text> {
+  var items = List<Text>(), may_have_more = true
+  while not is_finished(edit input) {
+    if input.eat("]") { return items }
+    if not may_have_more { fail Malformed { message: "expected , or ] after the item" } }
+    items.push(parse_text(edit input, list_delimiters))
+    input.skip_while(blanks)
+    may_have_more = input.eat(",")
+  }
+
+  fail Malformed { message: "the list isn't closed on this line" }
+}
+
+fn parse_text(edit input: Scanner, delimiters: AsciiSet) -> Text {
+  if input.eat("\"") { parse_quoted(edit input) } else { parse_bare(edit input, delimiters) }
+}
+
+// A # only starts a comment after a blank, so that a URL keeps its fragment.
+fn parse_bare(edit input: Scanner, delimiters: AsciiSet) -> Text {
+  start = input.offset()
+  var may_start_comment = true
+  while input.peek_byte() is some(byte) {
+    if delimiters.has(byte) or (byte == '#' and may_start_comment) { break }
+    may_start_comment = blanks.has(byte)
+    _ = input.next()
+  }
+
+  // If nothing meant an empty text, `color = #fff` would silently lose its value.
+  text = input.text_since(start).trim_end()
+  if text.is_empty() {
+    fail Malformed { message: "expected a value, or \"\" for an empty one" }
+  }
+
+  text
+}
+
+// Reads what follows a text's opening quote.
+fn parse_quoted(edit input: Scanner) -> Text {
+  var text = ""
+  loop {
+    text.add(input.eat_until_one_of(quote_or_escape))
+    if input.eat("\"") { return text }
+    if not input.eat("\\") {
+      fail Malformed { message: "the quotes aren't closed on this line" }
+    }
+
+    text.add(match input.next() {
+      some('"') => "\""
+      some('\\') => "\\"
+      some('n') => "\n"
+      some('t') => "\t"
+      else => fail Malformed { message: `expected ", \, n or t after the backslash` }
+    })
+  }
+}

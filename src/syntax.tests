@@ -1,0 +1,59 @@
+fn sets(key: Str, text: Str) -> Statement { :assign(key, :set(:text(text))) }
+fn sets_list(key: Str, take items: List<Text>) -> Statement { :assign(key, :set(:list(items))) }
+
+test "blank lines and comments say nothing" {
+  expect parse_line(each("", " \t", "# port = 80", "  #include a.conf")) == :blank
+}
+
+test "a text without quotes runs to the end of the line or a comment" {
+  expect parse_line(each("port=80", " port\t= 80 ", "port = 80 # http")) == sets("port", "80")
+  expect parse_line("db.read-only_2 = a = b, [c]") == sets("db.read-only_2", "a = b, [c]")
+  expect parse_line("url = http://a.test/#top") == sets("url", "http://a.test/#top")
+  expect parse_line(`greeting = ¡hola "tú" \n`) == sets("greeting", `¡hola "tú" \n`)
+  expect parse_line("includes = 3") == sets("includes", "3")
+}
+
+test "quotes keep blanks, brackets and #, and allow escapes" {
+  expect parse_line(`a = ""`) == sets("a", "")
+  expect parse_line(`a = " [::1] # b " # c`) == sets("a", " [::1] # b ")
+  expect parse_line(`a = "\"\\\n\t"`) == sets("a", "\"\\\n\t")
+}
+
+test "a list is set with = and extended with +=" {
+  expect parse_line(each("a = []", "a = [ ] # none")) == sets_list("a", [])
+  expect parse_line(each("a=[b,c d]", "a = [ b , c d, ]")) == sets_list("a", ["b", "c d"])
+  expect parse_line(`a = ["b, c", "", "]"]`) == sets_list("a", ["b, c", "", "]"])
+  expect parse_line(each("a += [b]", "a+=[b]")) == :assign("a", :extend(["b"]))
+}
+
+test "an include names a path" {
+  expect parse_line("include ../a b.conf # shared") == :include("../a b.conf")
+  expect parse_line(`include "#1.conf"`) == :include("#1.conf")
+}
+
+fn complaint(line: Str) -> Text {
+  _ = parse_line(line) catch e { return e.message }
+  "accepted"
+}
+
+test complaint {
+  "= 1"              => "expected a key or an include"
+  "[server]"         => "expected a key or an include"
+  "port"             => "expected = or += after the key"
+  "port: 80"         => "expected = or += after the key"
+  "port ="           => `expected a value, or "" for an empty one`
+  "color = #fff"     => `expected a value, or "" for an empty one`
+  "a = [b,, c]"      => `expected a value, or "" for an empty one`
+  "a += b"           => "expected a list after +="
+  "a = [b"           => "the list isn't closed on this line"
+  "a = [b # c]"      => "the list isn't closed on this line"
+  `a = ["b" "c"]`    => "expected , or ] after the item"
+  "a = [::1]:80"     => "expected the end of the line"
+  `a = "b" c`        => "expected the end of the line"
+  `a = "b`           => "the quotes aren't closed on this line"
+  `a = "C:\data"`    => `expected ", \, n or t after the backslash`
+  `a = "b\`          => `expected ", \, n or t after the backslash`
+  "include"          => "expected a path after include"
+  "include = a.conf" => "include takes no = or +="
+  "# old\rport = 80" => "the line has a control character"
+}
