@@ -1,0 +1,27 @@
+// The one failure of loading and using a config.
+import ./origins { Origin, Place, describe_chain }
+
+// No problem holds a value, since that may be a secret and errors end up in logs.
+pub type Problem = | extends_text(key: Text, set_at: Place)
+
+// The chain has the includes that led to the problem, starting in the top file, and then the line
+// at fault. It's empty if no line is at fault, as when the top file is missing.
+pub data Error { problem: Problem, chain: List<Place> }
+
+pub fn error_at(origin: Origin, take problem: Problem) -> Error {
+  Error { problem, chain: origin.chain() }
+}
+
+Problem is Shown {
+  fn text(self) -> Text {
+    match self {
+      :extends_text(key, set_at) => "can't extend {key}, since {set_at} didn't set it to a list"
+    }
+  }
+}
+
+Error is Shown {
+  fn text(self) -> Text {
+    if @chain.is_empty() { "{@problem}" } else { "{describe_chain(@chain)}: {@problem}" }
+  }
+}

@@ -1,0 +1,32 @@
+// Where something was written, and how loading got there.
+
+// A line of a file. The file is named from the root, and lines count from 1.
+pub data Place { file: Text, line: Int }
+
+Place is Shown {
+  fn text(self) -> Text { "{@file}:{@line}" }
+}
+
+// A line, and the include that led to its file, which is none in the top file. All the lines of a
+// file share that include, so an origin costs the same at any depth.
+pub data Origin { file: Text, line: Int, included_by: Frozen<Origin>? = none }
+
+Origin is Shown {
+  fn text(self) -> Text { describe_chain(@chain()) }
+}
+
+pub fn Origin.place(self) -> Place { Place { file: @file, line: @line } }
+
+// Returns the includes that led here, starting in the top file, and then this line itself.
+pub fn Origin.chain(self) -> List<Place> {
+  var places: List<Place> = [@place()], next = @included_by
+  while next is some(include) {
+    places.push(include.place())
+    next = include.included_by
+  }
+
+  places.reverse()
+  places
+}
+
+pub fn describe_chain(chain: [Place]) -> Text { chain.map(place => "{place}").join(" -> ") }
