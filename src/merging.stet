@@ -9,9 +9,17 @@ pub data Assignment { key: Text, change: Change, origin: Origin }
 // A key's merged value, and every assignment to that key, oldest first.
 pub type Setting { pub readonly value: Value, pub readonly history: List<Assignment> }
   where history.size > 0
+  claim match @history[@history.size - 1].change {
+    :set(value) => @value == value
+    :extend(_) => @value is :list(items) and items == items_after(@history)
+  }
 
 // The last line that set or extended the key.
-pub fn Setting.origin(self) -> Origin { @history[@history.size - 1].origin }
+pub fn Setting.origin(self) -> Origin {
+  claim identical(result, @history[@history.size - 1].origin)
+
+  @history[@history.size - 1].origin
+}
 
 pub type Config { settings: Map<Text, Setting> }
 
@@ -21,8 +29,28 @@ pub fn Config.get(self, key: Str) -> read Setting? { @settings.get(key) }
 pub fn Config.keys(self) -> List<Text> { @settings.keys() }
 
 pub fn merge(assignments: [Assignment]) -> Config fails Error {
+  claim if succeeds { records(result, assignments) }
+  claim fails == any at in 0..assignments.size { extends_text(assignments[..at], assignments[at]) }
+
+  // No key is left with a stale value, and none is blamed on the wrong line.
+  claim if succeeds {
+    every at, assignment in assignments {
+      if (every later in at + 1..assignments.size { assignments[later].key != assignment.key }) {
+        result.get(assignment.key) is some(setting)
+          and identical(setting.origin(), assignment.origin)
+          and if assignment.change is :set(value) { setting.value == value }
+      }
+    }
+  }
+
   var config = Config { settings: Map() }
-  for assignment in assignments { config.apply(assignment) }
+  for at, assignment in assignments {
+    invariant records(config, assignments[..at])
+    invariant every i in 0..at { not extends_text(assignments[..i], assignments[i]) }
+
+    config.apply(assignment)
+  }
+
   config
 }
 
@@ -56,4 +84,36 @@ fn Setting.apply(edit self, assignment: Assignment) {
   }
 
   @history.push(assignment)
+}
+
+// The claims above are written in these terms.
+
+pub spec fn assignments_to(key: Text, assignments: [Assignment]) -> [Assignment] {
+  assignments.filter(assignment => assignment.key == key)
+}
+
+// Each key's history has all the assignments to it and no others, in their order.
+pub spec fn records(config: Config, assignments: [Assignment]) -> Bool {
+  every key: Text {
+    match config.get(key) {
+      some(setting) => identical(setting.history, assignments_to(key, assignments))
+      none => assignments_to(key, assignments).size == 0
+    }
+  }
+}
+
+// The last list that was set, and then all that was added to it.
+spec fn items_after(history: [Assignment]) -> [Text] {
+  last = history.last() else return []
+  match last.change {
+    :set(:list(items)) => items
+    :set(:text(_)) => []
+    :extend(more) => items_after(history[..history.size - 1]) + more
+  }
+}
+
+spec fn extends_text(earlier: [Assignment], next: Assignment) -> Bool {
+  next.change is :extend(_)
+    and assignments_to(next.key, earlier).last() is some(last)
+    and last.change is :set(:text(_))
 }
