@@ -1,3 +1,35 @@
 // Loads layered config files from one root folder, and remembers where each value came from.
+//
+//     var loader = layers.Loader.new(grants.readable("./config"))
+//     config = loader.load("hosts/web1.conf")
 
 pub module
+
+import grants
+import ./src/errors
+import ./src/files { Files }
+import ./src/includes
+import ./src/merging
+import ./src/names
+import ./src/origins
+import ./src/values
+
+pub type Config = merging.Config
+pub type Setting = merging.Setting
+pub type Assignment = merging.Assignment
+pub type Value = values.Value
+pub type Change = values.Change
+pub type Origin = origins.Origin
+pub type Place = origins.Place
+pub type Error = errors.Error
+pub type Problem = errors.Problem
+
+pub type Loader { files: Files }
+
+// Makes a loader that reads only what's in the folder `root`.
+pub fn Loader.new(take root: grants.Readable) -> Loader { Loader { files: Files.new(root) } }
+
+// Loads the file `top`, which is named from the root. Each call reads the files afresh.
+pub fn Loader.load(self, top: Str) -> Config fails Error uses files.read {
+  merging.merge(includes.expand(@files, names.from_root(top)))
+}

@@ -1,8 +1,14 @@
 // The one failure of loading and using a config.
+import system { FsError }
 import ./origins { Origin, Place, describe_chain }
 
 // No problem holds a value, since that may be a secret and errors end up in logs.
-pub type Problem = | extends_text(key: Text, set_at: Place)
+pub type Problem =
+  | outside_root(file: Text)
+  | link_refused(file: Text)  // A link leads out of the root, or to a file that may not be read.
+  | unreadable(file: Text, reason: FsError)
+  | malformed(message: Text)
+  | extends_text(key: Text, set_at: Place)
 
 // The chain has the includes that led to the problem, starting in the top file, and then the line
 // at fault. It's empty if no line is at fault, as when the top file is missing.
@@ -15,6 +21,11 @@ pub fn error_at(origin: Origin, take problem: Problem) -> Error {
 Problem is Shown {
   fn text(self) -> Text {
     match self {
+      :outside_root(file) => "{file} is outside the root"
+      :link_refused(file) =>
+        "{file} goes through a link that leaves the root, or to a file that may not be read"
+      :unreadable(file, reason) => "can't read {file}: {reason}"
+      :malformed(message) => message
       :extends_text(key, set_at) => "can't extend {key}, since {set_at} didn't set it to a list"
     }
   }

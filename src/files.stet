@@ -1,0 +1,38 @@
+// The only module that touches the disk.
+import grants
+import io
+import ./errors { Problem }
+import ./names { Name }
+
+// The files that loading may read. Names keep `..` from leading out of the root, and the root's
+// handle does the same for links, in the step that opens the file. A check of our own beforehand
+// would miss a link that's swapped in between.
+pub type Files { root: grants.Readable }
+
+pub fn Files.new(take root: grants.Readable) -> Files { Files { root } }
+
+pub fn Files.read(self, name: Name) -> Text fails Problem {
+  path = "{name}"
+  if not name.is_in_root() { fail :outside_root(path) }
+  @root.read_text(path) catch e { fail @problem_in_root(path, e) }
+}
+
+// The handle says `denied` both of a link that leaves the root and of a file's permissions. An
+// operator can rule out the second, if we point to the link.
+fn Files.problem_in_root(self, path: Str, error: io.Error) -> Problem {
+  if error.reason is :denied and @has_link(path) { return :link_refused(path) }
+  :unreadable(path, error.reason)
+}
+
+// This only chooses between two messages, so a name that can't be looked up counts as no link.
+fn Files.has_link(self, path: Str) -> Bool {
+  var prefix = ""
+  for part in path.split('/') {
+    prefix.add(part)
+    stat = @root.stat(prefix) catch _ { return false }
+    if stat?.kind == :link { return true }
+    prefix.push('/')
+  }
+
+  false
+}
