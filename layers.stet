@@ -24,12 +24,18 @@ pub type Place = origins.Place
 pub type Error = errors.Error
 pub type Problem = errors.Problem
 
+pub const default_depth_limit: Size = 16
+
 pub type Loader { files: Files }
 
 // Makes a loader that reads only what's in the folder `root`.
 pub fn Loader.new(take root: grants.Readable) -> Loader { Loader { files: Files.new(root) } }
 
 // Loads the file `top`, which is named from the root. Each call reads the files afresh.
-pub fn Loader.load(self, top: Str) -> Config fails Error uses files.read {
-  merging.merge(includes.expand(@files, names.from_root(top)))
+//
+// The top file has depth 0, and a file that it includes has depth 1. No file is read at a depth
+// greater than `depth_limit`.
+pub fn Loader.load(self, top: Str, depth_limit: Size = default_depth_limit) -> Config fails Error
+    uses files.read {
+  merging.merge(includes.expand(@files, names.from_root(top), depth_limit))
 }

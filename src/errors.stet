@@ -7,6 +7,7 @@ pub type Problem =
   | outside_root(file: Text)
   | link_refused(file: Text)  // A link leads out of the root, or to a file that may not be read.
   | unreadable(file: Text, reason: FsError)
+  | too_deep(file: Text, depth_limit: Size)
   | malformed(message: Text)
   | extends_text(key: Text, set_at: Place)
 
@@ -25,6 +26,7 @@ Problem is Shown {
       :link_refused(file) =>
         "{file} goes through a link that leaves the root, or to a file that may not be read"
       :unreadable(file, reason) => "can't read {file}: {reason}"
+      :too_deep(file, limit) => "including {file} would pass the depth limit of {limit}"
       :malformed(message) => message
       :extends_text(key, set_at) => "can't extend {key}, since {set_at} didn't set it to a list"
     }

@@ -1,22 +1,26 @@
-// Reads a top file into the list of its assignments.
+// Follows a top file's includes, and lists the assignments in the order in which they're met.
+import ./chains { Chain }
 import ./errors { Error, error_at }
 import ./files { Files }
 import ./merging { Assignment }
 import ./names { Name }
-import ./origins { Origin }
 import ./syntax
 
-pub fn expand(files: Files, top: Name) -> List<Assignment> fails Error {
-  text = files.read(top) catch problem { fail Error { problem, chain: [] } }
+pub fn expand(files: Files, top: Name, depth_limit: Size) -> List<Assignment> fails Error {
+  var chain = Chain.new(depth_limit), assignments = List<Assignment>()
+  chain.enter(files, top) catch problem { fail Error { problem, chain: [] } }
 
-  var assignments = List<Assignment>()
-  for index, line in text.lines() {
-    origin = Origin { file: "{top}", line: index + 1 }
-    statement = syntax.parse_line(line) catch e { fail error_at(origin, :malformed(e.message)) }
+  while chain.next_line() is some(line) {
+    statement = syntax.parse_line(line.text) catch e {
+      fail error_at(line.origin, :malformed(e.message))
+    }
+
     match statement {
       :blank => {}
-      :assign(key, change) => assignments.push(Assignment { key, change, origin })
-      :include(_) => fail error_at(origin, :malformed("includes aren't supported yet"))
+      :assign(key, change) => assignments.push(Assignment { key, change, origin: line.origin })
+      :include(path) => chain.enter(files, line.file.beside(path)) catch problem {
+        fail error_at(line.origin, problem)
+      }
     }
   }
 

@@ -1,0 +1,50 @@
+// The files that are being read: the top file, the one that it's including, and so on. They're in a
+// list and not on the call stack, so that the caller's depth limit is the only one.
+import ./errors { Problem }
+import ./files { Files }
+import ./names { Name }
+import ./origins { Origin }
+
+pub type Chain { pub readonly depth_limit: Size, open: List<OpenFile> }
+
+type OpenFile {
+  name: Name,
+  label: Text,  // the name, as origins give it
+  lines: List<Text>,
+  lines_read: Size,
+  included_by: Frozen<Origin>?,
+}
+
+// The line that was read last. If another file is open below this one, that's its include.
+fn OpenFile.origin(self) -> Origin {
+  Origin { file: @label, line: @lines_read, included_by: @included_by }
+}
+
+pub data Line { text: Text, file: Name, origin: Origin }
+
+pub fn Chain.new(depth_limit: Size) -> Chain { Chain { depth_limit, open: [] } }
+
+// Opens a file, whose lines then come before the rest of the current file's. The top file has depth
+// 0, so the new file's depth is the number that are open.
+pub fn Chain.enter(edit self, files: Files, take name: Name) fails Problem {
+  label = "{name}"
+  if @open.size > @depth_limit { fail :too_deep(label, @depth_limit) }
+
+  lines = files.read(name).lines().map(line => copy line)
+  included_by = @open.last().map(parent => Frozen.of(parent.origin()))
+  @open.push(OpenFile { name, label, lines, lines_read: 0, included_by })
+}
+
+// A file stays open until the call after its last line, since that line may be an include.
+pub fn Chain.next_line(edit self) -> Line? {
+  while edit @open.last() is some(file) {
+    if file.lines.get(file.lines_read) is some(text) {
+      file.lines_read += 1
+      return Line { text, file: file.name, origin: file.origin() }
+    }
+
+    _ = @open.pop()
+  }
+
+  none
+}
