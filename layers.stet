@@ -35,7 +35,7 @@ pub fn Loader.new(take root: grants.Readable) -> Loader { Loader { files: Files.
 //
 // The top file has depth 0, and a file that it includes has depth 1. No file is read at a depth
 // greater than `depth_limit`.
-pub fn Loader.load(self, top: Str, depth_limit: Size = default_depth_limit) -> Config fails Error
-    uses files.read {
-  merging.merge(includes.expand(@files, names.from_root(top), depth_limit))
+pub fn Loader.load(edit self, top: Str, depth_limit: Size = default_depth_limit) -> Config
+    fails Error uses files.read {
+  merging.merge(includes.expand(edit @files, names.from_root(top), depth_limit))
 }

@@ -1,13 +1,14 @@
 // The files that are being read: the top file, the one that it's including, and so on. They're in a
 // list and not on the call stack, so that the caller's depth limit is the only one.
 import ./errors { Problem }
-import ./files { Files }
+import ./files { FileId, Files }
 import ./names { Name }
 import ./origins { Origin }
 
 pub type Chain { pub readonly depth_limit: Size, open: List<OpenFile> }
 
 type OpenFile {
+  id: FileId,
   name: Name,
   label: Text,  // the name, as origins give it
   lines: List<Text>,
@@ -26,13 +27,20 @@ pub fn Chain.new(depth_limit: Size) -> Chain { Chain { depth_limit, open: [] } }
 
 // Opens a file, whose lines then come before the rest of the current file's. The top file has depth
 // 0, so the new file's depth is the number that are open.
-pub fn Chain.enter(edit self, files: Files, take name: Name) fails Problem {
+pub fn Chain.enter(edit self, edit files: Files, take name: Name) fails Problem {
   label = "{name}"
+  id = files.identify(name)
+
+  // A cycle that closes just past the limit is still a cycle, and a higher limit wouldn't help.
+  if @open.find_where(file => file.id == id) is some(start) {
+    fail :cycle(@open[start..].map(file => file.origin().place()))
+  }
+
   if @open.size > @depth_limit { fail :too_deep(label, @depth_limit) }
 
   lines = files.read(name).lines().map(line => copy line)
   included_by = @open.last().map(parent => Frozen.of(parent.origin()))
-  @open.push(OpenFile { name, label, lines, lines_read: 0, included_by })
+  @open.push(OpenFile { id, name, label, lines, lines_read: 0, included_by })
 }
 
 // A file stays open until the call after its last line, since that line may be an include.

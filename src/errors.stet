@@ -7,6 +7,7 @@ pub type Problem =
   | outside_root(file: Text)
   | link_refused(file: Text)  // A link leads out of the root, or to a file that may not be read.
   | unreadable(file: Text, reason: FsError)
+  | cycle(includes: List<Place>)  // Each includes the next one's file, and the last the first's.
   | too_deep(file: Text, depth_limit: Size)
   | malformed(message: Text)
   | extends_text(key: Text, set_at: Place)
@@ -26,11 +27,17 @@ Problem is Shown {
       :link_refused(file) =>
         "{file} goes through a link that leaves the root, or to a file that may not be read"
       :unreadable(file, reason) => "can't read {file}: {reason}"
+      :cycle(includes) => "include cycle: {describe_loop(includes)}"
       :too_deep(file, limit) => "including {file} would pass the depth limit of {limit}"
       :malformed(message) => message
       :extends_text(key, set_at) => "can't extend {key}, since {set_at} didn't set it to a list"
     }
   }
+}
+
+fn describe_loop(includes: [Place]) -> Text {
+  first = includes.first() else return ""
+  "{describe_chain(includes)} -> {first.file}"
 }
 
 Error is Shown {

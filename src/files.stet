@@ -11,6 +11,31 @@ pub type Files { root: grants.Readable }
 
 pub fn Files.new(take root: grants.Readable) -> Files { Files { root } }
 
+// Two names for one file have the same id, whether they differ by a link or by case.
+pub data FileId { device: Int, inode: Int }
+
+// Finds a file without reading it.
+pub fn Files.identify(edit self, name: Name) -> FileId fails Problem {
+  path = "{name}"
+  if not name.is_in_root() { fail :outside_root(path) }
+  found = @stat_in_root(path) catch e { fail @problem_in_root(path, e) }
+  stat = found else fail :unreadable(path, :missing)
+
+  // Reading a named pipe could wait forever.
+  match stat.kind {
+    :file => FileId { device: stat.device, inode: stat.inode }
+    :folder => fail :unreadable(path, :is_folder)
+    else => fail :unreadable(path, :not_file)
+  }
+}
+
+// Only `open` sees where a link leads. It's kept for links, since a handle that's restricted to
+// certain names refuses it.
+fn Files.stat_in_root(edit self, path: Str) -> io.Stat? {
+  stat = try @root.stat(path)
+  if stat.kind == :link { @root.open(path).stat() } else { stat }
+}
+
 pub fn Files.read(self, name: Name) -> Text fails Problem {
   path = "{name}"
   if not name.is_in_root() { fail :outside_root(path) }

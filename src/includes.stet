@@ -6,9 +6,9 @@ import ./merging { Assignment }
 import ./names { Name }
 import ./syntax
 
-pub fn expand(files: Files, top: Name, depth_limit: Size) -> List<Assignment> fails Error {
+pub fn expand(edit files: Files, top: Name, depth_limit: Size) -> List<Assignment> fails Error {
   var chain = Chain.new(depth_limit), assignments = List<Assignment>()
-  chain.enter(files, top) catch problem { fail Error { problem, chain: [] } }
+  chain.enter(edit files, top) catch problem { fail Error { problem, chain: [] } }
 
   while chain.next_line() is some(line) {
     statement = syntax.parse_line(line.text) catch e {
@@ -18,7 +18,7 @@ pub fn expand(files: Files, top: Name, depth_limit: Size) -> List<Assignment> fa
     match statement {
       :blank => {}
       :assign(key, change) => assignments.push(Assignment { key, change, origin: line.origin })
-      :include(path) => chain.enter(files, line.file.beside(path)) catch problem {
+      :include(path) => chain.enter(edit files, line.file.beside(path)) catch problem {
         fail error_at(line.origin, problem)
       }
     }
