@@ -31,6 +31,17 @@ pub type Loader { files: Files }
 // Makes a loader that reads only what's in the folder `root`.
 pub fn Loader.new(take root: grants.Readable) -> Loader { Loader { files: Files.new(root) } }
 
+// Lets an include of `path` read `file`, which is a handle for one file anywhere. The path is
+// absolute, or starts at the root. It may name a link in the root that leads out of it. A second
+// call for the same path replaces the first.
+//
+// Nothing beside that file is allowed, so each outside file that it includes needs its own call.
+pub restricted fn Loader.allow_outside(edit self, path: Str, take file: grants.Readable) {
+  weakens "Whoever can write to this file outside the root chooses the program's settings."
+
+  @files.add_outside(names.from_root(path), file)
+}
+
 // Loads the file `top`, which is named from the root. Each call reads the files afresh.
 //
 // The top file has depth 0, and a file that it includes has depth 1. No file is read at a depth

@@ -7,9 +7,16 @@ import ./names { Name }
 // The files that loading may read. Names keep `..` from leading out of the root, and the root's
 // handle does the same for links, in the step that opens the file. A check of our own beforehand
 // would miss a link that's swapped in between.
-pub type Files { root: grants.Readable }
+pub type Files {
+  root: grants.Readable,
+  outside: Map<Name, grants.Readable>,  // Each handle is for one file, which it calls ".".
+}
 
-pub fn Files.new(take root: grants.Readable) -> Files { Files { root } }
+pub fn Files.new(take root: grants.Readable) -> Files { Files { root, outside: Map() } }
+
+pub fn Files.add_outside(edit self, take name: Name, take file: grants.Readable) {
+  _ = @outside.put(name, file)
+}
 
 // Two names for one file have the same id, whether they differ by a link or by case.
 pub data FileId { device: Int, inode: Int }
@@ -17,8 +24,14 @@ pub data FileId { device: Int, inode: Int }
 // Finds a file without reading it.
 pub fn Files.identify(edit self, name: Name) -> FileId fails Problem {
   path = "{name}"
-  if not name.is_in_root() { fail :outside_root(path) }
-  found = @stat_in_root(path) catch e { fail @problem_in_root(path, e) }
+  found = if @outside.get(name) is some(file) {
+    file.stat(".") catch e { fail :unreadable(path, e.reason) }
+  } else if name.is_in_root() {
+    @stat_in_root(path) catch e { fail @problem_in_root(path, e) }
+  } else {
+    fail :outside_root(path)
+  }
+
   stat = found else fail :unreadable(path, :missing)
 
   // Reading a named pipe could wait forever.
@@ -38,8 +51,13 @@ fn Files.stat_in_root(edit self, path: Str) -> io.Stat? {
 
 pub fn Files.read(self, name: Name) -> Text fails Problem {
   path = "{name}"
-  if not name.is_in_root() { fail :outside_root(path) }
-  @root.read_text(path) catch e { fail @problem_in_root(path, e) }
+  if @outside.get(name) is some(file) {
+    file.read_text(".") catch e { fail :unreadable(path, e.reason) }
+  } else if name.is_in_root() {
+    @root.read_text(path) catch e { fail @problem_in_root(path, e) }
+  } else {
+    fail :outside_root(path)
+  }
 }
 
 // The handle says `denied` both of a link that leaves the root and of a file's permissions. An
