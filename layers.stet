@@ -17,6 +17,7 @@ import ./src/values
 pub type Config = merging.Config
 pub type Setting = merging.Setting
 pub type Assignment = merging.Assignment
+pub type Item = merging.Item
 pub type Value = values.Value
 pub type Change = values.Change
 pub type Origin = origins.Origin

@@ -1,6 +1,9 @@
 // Merges assignments key by key, and keeps the history of each key.
+part explaining
+
 import ./errors { Error, error_at }
 import ./origins { Origin }
+import ./syntax { write_value }
 import ./values { Change, Value }
 
 // One line that set or extended a key.

@@ -1,4 +1,4 @@
-// Reads one line of a config file. README.md describes the format.
+// Reads one line of a config file, and writes values back. README.md describes the format.
 import scan { Scanner }
 import ./values { Change, Value }
 
@@ -16,6 +16,7 @@ const key_characters =
 const no_delimiters = ascii_set("")
 const list_delimiters = ascii_set(",]")
 const quote_or_escape = ascii_set("\"\\")
+const needs_quotes = ascii_set(" \t\n\"#,[]")
 
 pub fn parse_line(line: Str) -> Statement fails Malformed {
   // An editor may show a stray CR as a line break, and so show a setting that we'd never read.
@@ -119,4 +120,18 @@ fn parse_quoted(edit input: Scanner) -> Text {
       else => fail Malformed { message: `expected ", \, n or t after the backslash` }
     })
   }
+}
+
+// Writes a value as it would be written in a file.
+pub fn write_value(value: Value) -> Text {
+  match value {
+    :text(text) => write_text(text)
+    :list(items) => "[{items.map(item => write_text(item)).join(", ")}]"
+  }
+}
+
+fn write_text(text: Str) -> Text {
+  if not text.is_empty() and not text.bytes.any(byte => needs_quotes.has(byte)) { return text }
+  escaped = text.replace(`\`, `\\`).replace(`"`, `\"`).replace("\n", `\n`).replace("\t", `\t`)
+  "\"{escaped}\""
 }

@@ -57,3 +57,15 @@ test complaint {
   "include = a.conf" => "include takes no = or +="
   "# old\rport = 80" => "the line has a control character"
 }
+
+const alphabet: List<Text> = ["a", "n", "é", " ", "\t", "\n", "\"", "\\", "#", ",", "[", "]", "="]
+
+fn spell(picks: [u8]) -> Text {
+  picks.map(pick => alphabet[Int(pick) % alphabet.size]).join("")
+}
+
+test "a value that's written reads back the same" (text: List<u8>, items: List<List<u8>>) {
+  for value in [Value.text(spell(text)), :list(items.map(item => spell(item)))] {
+    expect parse_line("a = {write_value(value)} # note") == :assign("a", :set(value))
+  }
+}

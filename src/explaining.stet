@@ -1,0 +1,40 @@
+// Answers an operator who asks where a value came from.
+part of merging
+
+// An item of a list, and the line that put it there.
+pub data Item { text: Text, origin: Origin }
+
+// Returns the items of the merged list, or none if the value is a text.
+pub fn Setting.items(self) -> List<Item>? {
+  if @value is :text(_) { return none }
+
+  var items = List<Item>()
+  for assignment in @history {
+    if assignment.change is :set(_) { items.clear() }
+    if assignment.change is :set(:list(added)) | :extend(added) {
+      for text in added { items.push(Item { text, origin: assignment.origin }) }
+    }
+  }
+
+  items
+}
+
+// Returns a line with the key's value, and then one for each assignment to it, oldest first. Unlike
+// an error, this shows values, so take care with a key that holds a secret.
+pub fn Config.explain(self, key: Str) -> Text {
+  setting = @get(key) else return "{key} isn't set"
+  var report = "{key} = {write_value(setting.value)}"
+  for assignment in setting.history { report.add("\n  {describe(assignment)}") }
+  report
+}
+
+fn describe(assignment: Assignment) -> Text {
+  action = match assignment.change {
+    :set(value) => "set it to {write_value(value)}"
+    :extend(items) => "added {write_value(:list(items))}"
+  }
+
+  line = "{assignment.origin.place()} {action}"
+  include = assignment.origin.included_by else return line
+  "{line} (included by {include.value})"
+}
