@@ -11,6 +11,8 @@ pub type Problem =
   | too_deep(file: Text, depth_limit: Size)
   | malformed(message: Text)
   | extends_text(key: Text, set_at: Place)
+  | not_set(key: Text)
+  | wrong_type(key: Text, expected: Text)
 
 // The chain has the includes that led to the problem, starting in the top file, and then the line
 // at fault. It's empty if no line is at fault, as when the top file is missing.
@@ -31,6 +33,8 @@ Problem is Shown {
       :too_deep(file, limit) => "including {file} would pass the depth limit of {limit}"
       :malformed(message) => message
       :extends_text(key, set_at) => "can't extend {key}, since {set_at} didn't set it to a list"
+      :not_set(key) => "{key} isn't set"
+      :wrong_type(key, expected) => "{key} has to be {expected}"
     }
   }
 }

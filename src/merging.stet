@@ -1,5 +1,5 @@
 // Merges assignments key by key, and keeps the history of each key.
-part explaining
+part explaining, getters
 
 import ./errors { Error, error_at }
 import ./origins { Origin }
