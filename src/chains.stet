@@ -3,9 +3,18 @@
 import ./errors { Problem }
 import ./files { FileId, Files }
 import ./names { Name }
-import ./origins { Origin }
+import ./origins { Origin, Place, includes_in }
 
 pub type Chain { pub readonly depth_limit: Size, open: List<OpenFile> }
+  claim @open.size <= @depth_limit + 1
+
+  // No file is ever read from inside itself.
+  claim every i in 0..@open.size {
+    every j in 0..i { @open[i].id != @open[j].id }
+  }
+
+  // The includes that a file remembers are the lines at which the files above it have stopped.
+  claim every depth, file in @open { includes_in(file.included_by) == places_of(@open[..depth]) }
 
 type OpenFile {
   id: FileId,
@@ -28,6 +37,25 @@ pub fn Chain.new(depth_limit: Size) -> Chain { Chain { depth_limit, open: [] } }
 // Opens a file, whose lines then come before the rest of the current file's. The top file has depth
 // 0, so the new file's depth is the number that are open.
 pub fn Chain.enter(edit self, edit files: Files, take name: Name) fails Problem {
+  claim @depth_limit == old @depth_limit
+  claim before Files.read { old @open.size <= old @depth_limit }
+
+  // A cycle is reported exactly if the file is already open, and runs from there to this include.
+  claim every Files.identify returned id {
+    every start, file in old @open {
+      if file.id == id {
+        fails :cycle(includes) and includes == places_of((old @open)[start..])
+      }
+    }
+  }
+
+  // Any other file is read, unless it's too deep.
+  claim after Files.identify returned id {
+    if (every file in old @open { file.id != id }) {
+      if old @open.size <= old @depth_limit { Files.read called } else { fails :too_deep(_, _) }
+    }
+  }
+
   label = "{name}"
   id = files.identify(name)
 
@@ -45,6 +73,9 @@ pub fn Chain.enter(edit self, edit files: Files, take name: Name) fails Problem 
 
 // A file stays open until the call after its last line, since that line may be an include.
 pub fn Chain.next_line(edit self) -> Line? {
+  claim @depth_limit == old @depth_limit
+  claim if result is some(line) { includes_in(line.origin.included_by).size <= @depth_limit }
+
   while edit @open.last() is some(file) {
     if file.lines.get(file.lines_read) is some(text) {
       file.lines_read += 1
@@ -55,4 +86,8 @@ pub fn Chain.next_line(edit self) -> Line? {
   }
 
   none
+}
+
+spec fn places_of(open: [OpenFile]) -> [Place] {
+  open.map(file => Place { file: file.label, line: file.lines_read })
 }

@@ -4,9 +4,19 @@ import ./errors { Error, error_at }
 import ./files { Files }
 import ./merging { Assignment }
 import ./names { Name }
+import ./origins { includes_in }
 import ./syntax
 
 pub fn expand(edit files: Files, top: Name, depth_limit: Size) -> List<Assignment> fails Error {
+  // Every read is held to the caller's limit, and no value comes from below it.
+  claim never uses Files.read except [Chain.enter]
+  claim before Chain.enter(entered) { entered.depth_limit == depth_limit }
+  claim if succeeds {
+    every assignment in result {
+      includes_in(assignment.origin.included_by).size <= depth_limit
+    }
+  }
+
   var chain = Chain.new(depth_limit), assignments = List<Assignment>()
   chain.enter(edit files, top) catch problem { fail Error { problem, chain: [] } }
 

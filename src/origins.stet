@@ -19,8 +19,12 @@ pub fn Origin.place(self) -> Place { Place { file: @file, line: @line } }
 
 // Returns the includes that led here, starting in the top file, and then this line itself.
 pub fn Origin.chain(self) -> List<Place> {
+  claim result == includes_in(@included_by) + [Place { file: @file, line: @line }]
+
   var places: List<Place> = [@place()], next = @included_by
   while next is some(include) {
+    invariant includes_in(next) + places.reversed() == includes_in(@included_by) + [@place()]
+
     places.push(include.place())
     next = include.included_by
   }
@@ -30,3 +34,9 @@ pub fn Origin.chain(self) -> List<Place> {
 }
 
 pub fn describe_chain(chain: [Place]) -> Text { chain.map(place => "{place}").join(" -> ") }
+
+// The includes that led to a file, starting in the top file. Their number is the file's depth.
+pub spec fn includes_in(included_by: Frozen<Origin>?) -> [Place] {
+  include = included_by else return []
+  includes_in(include.included_by) + [Place { file: include.file, line: include.line }]
+}
