@@ -27,6 +27,9 @@ pub type Problem = errors.Problem
 
 pub const default_depth_limit: Size = 16
 
+// Forbidding the marked call leaves no other way to add a file from outside the root.
+claim never uses Files.add_outside except [Loader.allow_outside]
+
 pub type Loader { files: Files }
 
 // Makes a loader that reads only what's in the folder `root`.
@@ -49,5 +52,8 @@ pub restricted fn Loader.allow_outside(edit self, path: Str, take file: grants.R
 // greater than `depth_limit`.
 pub fn Loader.load(edit self, top: Str, depth_limit: Size = default_depth_limit) -> Config
     fails Error uses files.read {
+  claim never uses files except [Files.identify, Files.read]
+  claim before includes.expand(_, _, limit) { limit == depth_limit }
+
   merging.merge(includes.expand(edit @files, names.from_root(top), depth_limit))
 }

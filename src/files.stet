@@ -11,10 +11,20 @@ pub type Files {
   root: grants.Readable,
   outside: Map<Name, grants.Readable>,  // Each handle is for one file, which it calls ".".
 }
+  claim every pub method except [add_outside] { identical(@outside, old @outside) }
 
-pub fn Files.new(take root: grants.Readable) -> Files { Files { root, outside: Map() } }
+pub fn Files.new(take root: grants.Readable) -> Files {
+  claim identical(result.root, old root) and result.outside.is_empty()
+
+  Files { root, outside: Map() }
+}
 
 pub fn Files.add_outside(edit self, take name: Name, take file: grants.Readable) {
+  claim identical(@root, old @root)
+  claim every other: Name {
+    @outside.has(other) == (other == old name or (old @outside).has(other))
+  }
+
   _ = @outside.put(name, file)
 }
 
@@ -23,6 +33,11 @@ pub data FileId { device: Int, inode: Int }
 
 // Finds a file without reading it.
 pub fn Files.identify(edit self, name: Name) -> FileId fails Problem {
+  claim never uses files except [grants.Readable.stat, grants.Readable.open, io.File.stat]
+  claim if not name.is_in_root() and not (old @outside).has(name) {
+    fails :outside_root(_) and grants.Readable.stat never called
+  }
+
   path = "{name}"
   found = if @outside.get(name) is some(file) {
     file.stat(".") catch e { fail :unreadable(path, e.reason) }
@@ -50,6 +65,15 @@ fn Files.stat_in_root(edit self, path: Str) -> io.Stat? {
 }
 
 pub fn Files.read(self, name: Name) -> Text fails Problem {
+  claim never uses files except [grants.Readable.read_text, grants.Readable.stat]
+  claim before grants.Readable.read_text(handle, below) {
+    if @outside.get(name) is some(file) {
+      identical(handle, file) and below == "."
+    } else {
+      identical(handle, @root) and name.is_in_root()
+    }
+  }
+
   path = "{name}"
   if @outside.get(name) is some(file) {
     file.read_text(".") catch e { fail :unreadable(path, e.reason) }
