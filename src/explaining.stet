@@ -6,13 +6,20 @@ pub data Item { text: Text, origin: Origin }
 
 // Returns the items of the merged list, or none if the value is a text.
 pub fn Setting.items(self) -> List<Item>? {
+  claim match @value {
+    :text(_) => result is none
+    :list(texts) => result is some(items) and items.map(item => item.text) == texts
+  }
+
   if @value is :text(_) { return none }
 
   var items = List<Item>()
-  for assignment in @history {
+  for at, assignment in @history {
+    invariant items.map(item => item.text) == items_after(@history[..at])
+
     if assignment.change is :set(_) { items.clear() }
     if assignment.change is :set(:list(added)) | :extend(added) {
-      for text in added { items.push(Item { text, origin: assignment.origin }) }
+      items.append(added.map(text => Item { text, origin: assignment.origin }))
     }
   }
 

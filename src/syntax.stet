@@ -19,6 +19,8 @@ const quote_or_escape = ascii_set("\"\\")
 const needs_quotes = ascii_set(" \t\n\"#,[]")
 
 pub fn parse_line(line: Str) -> Statement fails Malformed {
+  claim terminates
+
   // An editor may show a stray CR as a line break, and so show a setting that we'd never read.
   if line.bytes.any(byte => (byte < ' ' and byte != '\t') or byte == 0x7f) {
     fail Malformed { message: "the line has a control character" }
@@ -69,6 +71,8 @@ fn parse_value(edit input: Scanner) -> Value {
 fn parse_items(edit input: Scanner) -> List<Text> {
   var items = List<Text>(), may_have_more = true
   while not is_finished(edit input) {
+    decreases (input.remaining(), if may_have_more { 1 } else { 0 })
+
     if input.eat("]") { return items }
     if not may_have_more { fail Malformed { message: "expected , or ] after the item" } }
     items.push(parse_text(edit input, list_delimiters))
