@@ -1,0 +1,66 @@
+#!/bin/sh
+# Runs the demo on a real disk, for what a fake one can't show: the system's own links and pipes,
+# and large inputs.
+set -e
+
+work=$(mktemp -d)
+trap 'rm -rf "$work"' EXIT
+stet build demo/main.stet -o "$work/why"
+cp -R demo/config "$work/config"
+cd "$work"
+
+# check EXIT_CODE OUTPUT ARGUMENT...
+check() {
+  expected="$2 (exit $1)"
+  shift 2
+  code=0
+  output=$(./why config "$@" 2> errors) || code=$?
+  # The runtime may log a line of its own before an error.
+  actual="$output$(tail -n 1 errors) (exit $code)"
+  if [ "$actual" != "$expected" ]; then
+    printf 'why %s\nexpected: %s\nactual:   %s\n' "$*" "$expected" "$actual"
+    exit 1
+  fi
+}
+
+check 0 'port = 8081
+  base.conf:2 set it to 80 (included by hosts/web1.conf:1 -> env/prod.conf:1)
+  env/prod.conf:2 set it to 8080 (included by hosts/web1.conf:1)
+  hosts/web1.conf:2 set it to 8081' hosts/web1.conf port
+
+echo 'key = secret' > private.conf
+ln -s ../private.conf config/relative
+ln -s "$work/private.conf" config/absolute
+ln -s .. config/parent
+for path in relative absolute parent/private.conf; do
+  echo "include $path" > config/a.conf
+  check 1 "a.conf:1: $path goes through a link that leaves the root, or to a file that may not be read" a.conf
+done
+
+echo 'include ../private.conf' > config/a.conf
+check 1 'a.conf:1: ../private.conf is outside the root' a.conf
+
+ln -s a.conf config/alias.conf
+echo 'include alias.conf' > config/a.conf
+check 1 'a.conf:1: include cycle: a.conf:1 -> a.conf' a.conf
+
+mkfifo config/pipe
+ln -s pipe config/pipe-link
+for path in pipe pipe-link; do
+  check 1 "can't read $path: it's a pipe, a socket or a device that can't be used here" $path
+done
+
+awk 'BEGIN { for (n = 1; n <= 500000; n++) print "key" n " = " n "\nall += [" n "]" }' > config/long.conf
+check 0 'key500000 = 500000
+  long.conf:999999 set it to 500000' long.conf key500000
+
+mkdir config/deep
+awk 'BEGIN {
+  for (n = 0; n <= 20000; n++) {
+    file = "config/deep/" n
+    print "depth = " n (n < 20000 ? "\ninclude " n + 1 : "") > file
+    close(file)
+  }
+}'
+check 0 "unset isn't set" deep/0 unset --depth-limit 20000
+check 1 'deep/0:2 -> deep/1:2: including deep/2 would pass the depth limit of 1' deep/0 --depth-limit 1
