@@ -49,6 +49,10 @@ pub fn Chain.enter(edit self, edit files: Files, take name: Name) fails Problem 
     }
   }
 
+  claim every Files.identify returned id {
+    if succeeds { ids_of(@open) == ids_of(old @open) + [id] }
+  }
+
   // Any other file is read, unless it's too deep.
   claim after Files.identify returned id {
     if (every file in old @open { file.id != id }) {
@@ -76,6 +80,12 @@ pub fn Chain.next_line(edit self) -> Line? {
   claim @depth_limit == old @depth_limit
   claim if result is some(line) { includes_in(line.origin.included_by).size <= @depth_limit }
 
+  // The line's file is still open, and so is each file that led to it.
+  claim @open.size <= old @open.size and ids_of(@open) == ids_of((old @open)[..@open.size])
+  claim if result is some(line) {
+    includes_in(line.origin.included_by) + [line.origin.place()] == places_of(@open)
+  }
+
   while edit @open.last() is some(file) {
     if file.lines.get(file.lines_read) is some(text) {
       file.lines_read += 1
@@ -91,3 +101,5 @@ pub fn Chain.next_line(edit self) -> Line? {
 spec fn places_of(open: [OpenFile]) -> [Place] {
   open.map(file => Place { file: file.label, line: file.lines_read })
 }
+
+spec fn ids_of(open: [OpenFile]) -> [FileId] { open.map(file => file.id) }
