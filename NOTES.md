@@ -17,3 +17,20 @@
 5. A later layer replaces my list unless it asks to extend it, and extending loses nothing.
 6. I can see every override of a key, in order.
 7. Every error names the chain of includes that led to it.
+
+## Other rules
+- A path is resolved by its text before any link is followed. So `link/../a.conf` is the a.conf beside
+  the link, and a file that's reached by a link has the link's name and includes from the link's folder.
+- An absolute path, or one that climbs out of the root, counts as outside even if it ends in the root.
+- A hard link in the root counts as a file in the root.
+- Two names are one file if the disk says so, as for a link, a hard link or a difference of case.
+- A loop is a cycle if all its files are within the depth limit. A longer one is reported as too deep.
+- The top file is confined like any include.
+- The marked call allows one name. A file that's allowed can't include its neighbors, unless they're
+  allowed too. If the name is in the root, as a link that leads out is, the marked file is read for it.
+- Only ordinary files are read. A missing file, a folder or a pipe is an error.
+- Loading stops at the first error. Extending a text is only reported once all files have been read.
+- A key may be set twice in one file, and a later layer may turn a text into a list or back.
+- Keys are case-sensitive and flat, so `log` and `log.level` are unrelated. No key is named `include`.
+- A line with an ASCII control character, other than a tab, is refused.
+- A Bool is written `true` or `false`, and nothing else.

@@ -1,3 +1,115 @@
 # layers
-A Stet package that loads layered config files from one root folder, and remembers where each value
-came from.
+A Stet package that loads layered config files, such as a base file, one for each environment and
+one for each host. It follows a top file's includes in order, keeps them inside a root folder, and
+merges the layers key by key. Every value remembers its file and line, and all that it overrode.
+
+## Using it
+Add it with `stet add PATH/TO/layers acme/layers`, and write `may use files.read` below its entry in
+package.stet. It can then read only the folders and files that you hand it.
+
+```stet
+import acme/layers
+import grants
+
+fn load_config() -> layers.Config {
+  var loader = layers.Loader.new(grants.readable("./config"))
+  loader.load("hosts/web1.conf")
+}
+
+fn main() {
+  config = load_config()
+  Console.print("listening on {config.int("port")}")
+  Console.print(config.explain("port"))
+}
+```
+
+With the files in demo/config, that prints:
+
+    listening on 8081
+    port = 8081
+      base.conf:2 set it to 80 (included by hosts/web1.conf:1 -> env/prod.conf:1)
+      env/prod.conf:2 set it to 8080 (included by hosts/web1.conf:1)
+      hosts/web1.conf:2 set it to 8081
+
+| Call | What it does |
+|-|-|
+| `loader.load(top, depth_limit: 16)` | Loads a file, named from the root. The top file has depth 0. |
+| `config.text(key)`, `int`, `bool`, `list` | Returns a value, or fails if it isn't set or has another type. |
+| `config.keys()` | Lists the keys, in the order in which they were first set. |
+| `config.get(key)` | Returns the key's `Setting`, if any: its `value`, `origin()` and `history`. For a list, `items()` has each item's own origin. |
+| `config.explain(key)` | Words that history for an operator. It shows values, even secret ones. |
+
+These fail with a `layers.Error`, which has a `problem` to match on, and the `chain` of includes that
+led to it. It never holds a value. As text, it looks like this:
+
+    top.conf:1 -> a.conf:2 -> b.conf:1: include cycle: a.conf:2 -> b.conf:1 -> a.conf
+
+demo/main.stet is a whole program, which explains any config:
+
+    stet build demo/main.stet -o tmp/why
+    tmp/why demo/config hosts/web1.conf port admins
+
+## The files
+```
+include ../base.conf     # as if its lines were here, so the lines below override it
+port = 8081
+motto = "a # in quotes"
+log.sinks = [syslog]     # replaces the list
+admins += [ann, bo]      # extends the list, or starts it
+```
+- Files are UTF-8, with one statement on each line. A `#` starts a comment, unless it's in quotes or
+  inside a word, as in a URL.
+- A key is made of ASCII letters, digits, `_`, `-` and `.`. A value is a text or a list of texts.
+- Quote a text that's empty, starts with `[` or `"`, has blanks at an end, would start a comment, or is
+  a list's item with `,` or `]` in it. Inside quotes, the escapes are `\"`, `\\`, `\n` and `\t`.
+- An include's path starts in the folder of the file that has it. It may use `..` and links, as long
+  as they stay in the root.
+
+## A file outside the root
+An include of an absolute path, or one that leaves the root, fails unless the program has allowed that
+one file with the marked call:
+
+```stet
+loader.allow_outside("/etc/fleet/tls.conf", grants.readable("/etc/fleet/tls.conf"))
+```
+
+A config can then say `include /etc/fleet/tls.conf`. To forbid the call, put this line in the program's
+`limits` block in package.stet. `nobody may use other opt-outs` forbids it too.
+
+    nobody may use acme/layers.Loader.allow_outside
+
+## Testing your program
+`with layers` gives a test a disk in memory, and `fake_folder` fills it:
+
+```stet
+import acme/layers
+
+test "the host's port wins" with layers {
+  layers.fake_folder("config", [
+    ("base.conf", "port = 80"),
+    ("hosts/web1.conf", "include ../base.conf\nport = 8081"),
+  ])
+
+  expect load_config().int("port") == 8081
+}
+```
+
+## What's proved, and what's tested
+**Proved:**
+- Given the assignments in the order in which they were read, each key's value and origin come from
+  the last one to that key, and its history has them all, in order. An extended list is the last list
+  that was set, and then all that was added. Merging fails only if a text is extended, and always then.
+- No file deeper than the depth limit is read, and no value comes from one.
+- An include of a file that's still being read fails as a cycle, with each include of the loop. A file
+  that isn't, and is within the limit, is read. Telling that two names are one file is only tested.
+- Every file is read through the root's handle, or through the handle that the marked call gave for
+  that name. Nothing but the marked call adds such a handle.
+
+**Checked at run time:** the root's handle, from Stet's standard library, refuses a `..` or a link that
+leaves the root, on every read. The tests try such paths and links on a fake disk and a real one, and
+on the fake one they also swap links in during a load.
+
+**Only tested:** parsing and line numbers, resolving paths, the order in which includes are followed,
+the chain in each error, the getters and `explain`, and that build rules can forbid the marked call.
+Whole loads are compared with a plain model on generated folders. The largest inputs tried are a file
+of a million lines, and includes 20,000 deep.
