@@ -1,5 +1,6 @@
 import file_details
 import grants
+import io
 import layers { Place }
 import ./helpers { load, load_error, new_loader }
 
@@ -55,6 +56,21 @@ test "on a disk that ignores case, so does a cycle" {
   Fs.ignores_case = true
   layers.fake_folder("config", [("a.conf", "include A.CONF")])
   expect load_error("a.conf").problem == :cycle([Place { file: "a.conf", line: 1 }])
+}
+
+test "two files with one inode number are a cycle only if they're on the same disk" {
+  layers.fake_folder("config", [("a.conf", "include b.conf"), ("b.conf", "port = 80")])
+  stat = io.stat("config/a.conf") else panic("it was just written")
+  (device, is_cycle) = each((7, true), (8, false))
+
+  // The fake disk never repeats an inode number, so the two lookups are scripted.
+  Fs.stat_path.answer_next(:ok(io.Stat { ..stat, device: 7, inode: 2 }))
+  Fs.stat_path.answer_next(:ok(io.Stat { ..stat, device, inode: 2 }))
+  if is_cycle {
+    expect load_error("a.conf").problem == :cycle([Place { file: "a.conf", line: 1 }])
+  } else {
+    expect load("a.conf").int("port") == 80
+  }
 }
 
 test "two ways to one fragment aren't a cycle" {

@@ -40,3 +40,9 @@ test "each item of a list remembers its own line" {
     == ["root prod.conf:3", "deploy prod.conf:3", "Ann Lee web1.conf:3"]
   expect config.get("port")?.items() is none
 }
+
+test "each item of a list remembers the includes that led to its line" {
+  items = load_fleet().get("users")?.items() else panic("users is a list")
+  expect items.map(item => "{item.origin}")
+    == ["web1.conf:1 -> prod.conf:3", "web1.conf:1 -> prod.conf:3", "web1.conf:3"]
+}

@@ -89,3 +89,17 @@ test "the depth limit is 16 unless the caller states another" {
   expect load("1.conf").keys() == ["bottom"]
   expect "{load_error("0.conf").problem}" == "including 17.conf would pass the depth limit of 16"
 }
+
+test "a later layer can empty a list or a text" {
+  layers.fake_folder("config", [
+    ("base.conf", "admins = [root]\nmotto = hello\nusers = [ann]"),
+    ("web1.conf", "include base.conf\nadmins = []\nmotto = \"\"\nusers += []"),
+  ])
+
+  config = load("web1.conf")
+  expect config.list("admins") == [] and config.text("motto") == ""
+  expect config.list("users") == ["ann"]
+  expect history_of(config, "admins") == ["web1.conf:1 -> base.conf:1", "web1.conf:2"]
+  expect history_of(config, "motto") == ["web1.conf:1 -> base.conf:2", "web1.conf:3"]
+  expect history_of(config, "users") == ["web1.conf:1 -> base.conf:3", "web1.conf:4"]
+}

@@ -64,3 +64,25 @@ test "an outside file is held to the other rules" {
   expect loader.load("a.conf") fails layers.Error { problem: :cycle(_), .. }
   expect loader.load("a.conf", depth_limit: 0) fails layers.Error { problem: :too_deep(_, _), .. }
 }
+
+test "a second marked call for a path replaces the first" {
+  layers.fake_folder("/etc/fleet", [("tls.conf", "tls = old"), ("next.conf", "tls = new")])
+  var loader = loader_with_tls()
+  expect loader.load("/etc/fleet/tls.conf").text("tls") == "old"
+
+  path = each("/etc/fleet/tls.conf", "/etc/x/../fleet//tls.conf")
+  loader.allow_outside(path, grants.readable("/etc/fleet/next.conf"))
+  expect loader.load("/etc/fleet/tls.conf").text("tls") == "new"
+}
+
+test "an outside file that can't be read is an error, and the root's file isn't used instead" {
+  layers.fake_folder("config", [("a.conf", "include tls.conf"), ("tls.conf", "tls = off")])
+  var loader = loader_with_tls("tls.conf")
+  expect loader.load("a.conf") fails layers.Error { problem: :unreadable("tls.conf", :missing), .. }
+
+  Fs.write_file("/etc/fleet/tls.conf", [0xe9])
+  expect loader.load("a.conf") fails layers.Error { problem: :unreadable(_, :not_utf8), .. }
+
+  Fs.denied = ["/etc/fleet/tls.conf"]
+  expect loader.load("a.conf") fails layers.Error { problem: :unreadable(_, :denied), .. }
+}

@@ -1,6 +1,6 @@
 import file_details
 import layers
-import ./helpers { history_of, load, load_error }
+import ./helpers { history_of, load, load_error, new_loader }
 
 with layers
 
@@ -40,4 +40,17 @@ test "the top file has to be in the root" {
 
   expect load_error("../private/key.conf").problem == :outside_root("../private/key.conf")
   expect load_error("key.conf").problem == :link_refused("key.conf")
+}
+
+test "each load reads the files afresh, and a failed one leaves nothing behind" {
+  var loader = new_loader()
+  layers.fake_folder("config", [("a.conf", "include b.conf"), ("b.conf", "port = 80\nold = 1")])
+  expect loader.load("a.conf").int("port") == 80
+
+  layers.fake_folder("config", [("b.conf", "port")])
+  expect loader.load("a.conf") fails layers.Error { problem: :malformed(_), .. }
+
+  layers.fake_folder("config", [("b.conf", "port = 81")])
+  config = loader.load("a.conf")
+  expect config.keys() == ["port"] and config.int("port") == 81
 }
