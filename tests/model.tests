@@ -1,77 +1,142 @@
 // Compares the package with a plain model of SPEC.md, on generated folders. The model works on the
 // generated lines, so it shares no parsing, paths or merging with the package.
+import file_details
+import grants
 import layers
 import ./helpers { new_loader }
 
 with layers
 
-table File | path: Str          | way_to_root: Str {
-  top      | "top.conf"         | ""
-  base     | "base.conf"        | "./"
-  env      | "env/prod.conf"    | "../"
-  host     | "env/eu/web1.conf" | "../../"
-  gone     | "gone.conf"        | ""
-  escape   | "../private.conf"  | ""
+// Each file on the disk. The last one is beside the root.
+table File | path: Str                 | way_to_root: Str {
+  top      | "config/top.conf"         | ""
+  base     | "config/base.conf"        | "./"
+  env      | "config/env/prod.conf"    | "../"
+  host     | "config/env/eu/web1.conf" | "../../"
+  private  | "private.conf"            | ""
+}
+
+// Each name that an include can have, and the file that it leads to.
+table Name    | path: Str          | file: File? {
+  top         | "top.conf"         | some(:top)
+  base        | "base.conf"        | some(:base)
+  env         | "env/prod.conf"    | some(:env)
+  host        | "env/eu/web1.conf" | some(:host)
+  hard_link   | "hard.conf"        | some(:top)
+  link        | "link.conf"        | some(:base)
+  folder_link | "mirror/prod.conf" | some(:env)
+  link_out    | "out.conf"         | some(:private)
+  escape      | "../private.conf"  | some(:private)
+  gone        | "gone.conf"        | none
+}
+
+table Word | spelling: Str | meaning: Str {
+  plain    | "x"           | "x"
+  number   | "80"          | "80"
+  spaced   | "y z"         | "y z"
+  quoted   | `"[#, \"]"`   | `[#, "]`
+  empty    | `""`          | ""
 }
 
 type Key = a | b
-type Line = include(File) | set_text(Key, u8) | set_list(Key, u8) | extend(Key, u8) | comment
+type Words = List<Word> where it.size <= 2
+
+type Line =
+  | include(Name)
+  | set_text(Key, Word)
+  | set_list(Key, Words)
+  | extend(Key, Words)
+  | comment
+  | blank
+  | malformed
+
 type Lines = List<Line> where it.size <= 4
-data Folder { top: Lines, base: Lines, env: Lines, host: Lines }
 type Limit = Int where 0 <= it <= 4
 
-fn Folder.lines_of(self, file: File) -> List<Line>? {
+data Folder {
+  top: Lines,
+  base: Lines,
+  env: Lines,
+  host: Lines = [],
+  private: Lines = [],
+  allows_link_out: Bool = false,
+  allows_escape: Bool = false,
+  has_crlf: Bool = false,
+}
+
+fn Folder.lines_of(self, file: File) -> List<Line> {
   match file {
     :top => @top
     :base => @base
     :env => @env
     :host => @host
-    :gone | :escape => none
+    :private => @private
   }
 }
 
 fn write(folder: Folder) {
-  layers.fake_folder(".", [("private.conf", "a = secret")])
   for file in File.all {
-    lines = folder.lines_of(file) else continue
-    written = lines.map(line => match line {
-      :include(other) => "include {file.way_to_root}{other.path}"
-      :set_text(key, n) => "{key} = {n}"
-      :set_list(key, n) => "{key} = [{n}]"
-      :extend(key, n) => "{key} += [{n}]"
+    written = folder.lines_of(file).map(line => match line {
+      :include(name) => "include {file.way_to_root}{name.path}"
+      :set_text(key, word) => "{key} = {word.spelling}"
+      :set_list(key, words) => "{key} = [{words.map(word => word.spelling).join(", ")}]"
+      :extend(key, words) => "{key} += [{words.map(word => word.spelling).join(",")}]"
       :comment => "# a = 1"
+      :blank => ""
+      :malformed => "a = [x"
     })
 
-    layers.fake_folder("config", [(file.path, written.join("\n"))])
+    layers.fake_folder(".", [
+      (file.path, written.join(if folder.has_crlf { "\r\n" } else { "\n" })),
+    ])
   }
+
+  file_details.make_hard_link("config/top.conf", "config/hard.conf")
+  file_details.make_symlink("base.conf", "config/link.conf")
+  file_details.make_symlink("env", "config/mirror")
+  file_details.make_symlink("../private.conf", "config/out.conf")
 }
 
-// What a load comes to: each key's explanation in brief, or the kind of error and its chain.
-type Outcome = loaded(Map<Text, Text>) | refused(kind: Text, chain: Text)
-data Refusal { kind: Text, chain: Text }
-data Step { file: File, line: Int }
+// What a load comes to: all that's known of each key, in order, or else the error.
+type Outcome = loaded(List<Entry>) | refused(layers.Error)
 
-fn show(steps: [Step]) -> Text {
-  steps.map(step => "{step.file.path}:{step.line}").join(" -> ")
+// Each item is a text and its chain, and the history has each assignment's chain.
+data Entry { key: Text, value: layers.Value, items: List<(Text, Chain)>?, history: List<Chain> }
+
+type Chain = List<layers.Place>
+data Step { name: Name, line: Int }
+
+fn chain_of(steps: [Step]) -> Chain {
+  steps.map(step => layers.Place { file: step.name.path, line: step.line })
+}
+
+fn refusal(steps: [Step], take problem: layers.Problem) -> layers.Error {
+  layers.Error { problem, chain: chain_of(steps) }
 }
 
 // Pastes each included file in the place of its include.
-fn paste(folder: Folder, file: File, chain: [Step], limit: Int) -> List<(Line, Text)> {
-  if file == :escape { fail Refusal { kind: "outside_root", chain: show(chain) } }
-  lines = folder.lines_of(file) else fail Refusal { kind: "unreadable", chain: show(chain) }
-  if chain.find_where(step => step.file == file) is some(start) {
-    fail Refusal { kind: "cycle {show(chain[start..])}", chain: show(chain) }
+fn paste(folder: Folder, name: Name, steps: [Step], limit: Int) -> List<(Line, Chain)> {
+  // The paths in a file that's named from outside the root start outside it too.
+  if steps.last()?.name == :escape { fail refusal(steps, :outside_root("../{name.path}")) }
+  if name == :escape and not folder.allows_escape { fail refusal(steps, :outside_root(name.path)) }
+  if name == :link_out and not folder.allows_link_out {
+    fail refusal(steps, :link_refused(name.path))
   }
 
-  if chain.size > limit { fail Refusal { kind: "too_deep", chain: show(chain) } }
+  file = name.file else fail refusal(steps, :unreadable(name.path, :missing))
+  if steps.find_where(step => step.name.file == file) is some(start) {
+    fail refusal(steps, :cycle(chain_of(steps[start..])))
+  }
 
-  var pasted = List<(Line, Text)>()
-  for index, line in lines {
-    here = copy chain + [Step { file, line: index + 1 }]
-    if line is :include(other) {
-      pasted.append(paste(folder, other, here, limit))
-    } else {
-      pasted.push((line, show(here)))
+  if steps.size > limit { fail refusal(steps, :too_deep(name.path, limit)) }
+
+  var pasted = List<(Line, Chain)>()
+  for index, line in folder.lines_of(file) {
+    here = copy steps + [Step { name, line: index + 1 }]
+    match line {
+      :include(other) => pasted.append(paste(folder, other, here, limit))
+      :malformed => fail refusal(here, :malformed("the list isn't closed on this line"))
+      else => pasted.push((line, chain_of(here)))
     }
   }
 
@@ -79,80 +144,93 @@ fn paste(folder: Folder, file: File, chain: [Step], limit: Int) -> List<(Line, T
 }
 
 fn model(folder: Folder, limit: Int) -> Outcome {
-  pasted = paste(folder, :top, [], limit) catch e { return :refused(e.kind, e.chain) }
-  var values = Map<Key, Text>(), histories = Map<Key, Text>()
+  pasted = paste(folder, :top, [], limit) catch error { return :refused(error) }
+  var entries = Map<Key, Entry>()
   for (line, chain) in pasted {
-    (key, value) = match line {
-      :set_text(key, n) => (key, "text {n}")
-      :set_list(key, n) => (key, "list {n}")
-      :extend(key, n) => {
-        before = values.get(key) else "list"
-        if before.starts_with("text") { return :refused("extends_text", chain) }
-        (key, "{before} {n}")
+    (:set_text(key, _) | :set_list(key, _) | :extend(key, _)) = line else continue
+    edit entry = entries.get_or_insert(key, Entry {
+      key: "{key}",
+      value: :list([]),
+      items: some([]),
+      history: [],
+    })
+
+    match line {
+      :set_text(_, word) => (entry.value, entry.items) = (:text(word.meaning), none)
+      :set_list(_, words) => entry.items = some(items_of(words, chain))
+      :extend(_, words) => {
+        before = entry.items else {
+          set_at = entry.history.last()?.last() else panic("a line set the text")
+          return :refused(layers.Error { problem: :extends_text("{key}", set_at), chain })
+        }
+
+        entry.items = before + items_of(words, chain)
       }
-      :include(_) | :comment => continue
+      else => {}
     }
 
-    values[key] = value
-    histories.get_or_insert(key, "").add("; {chain}")
+    if entry.items is some(items) { entry.value = :list(items.map(item => item.0)) }
+    entry.history.push(chain)
   }
 
-  :loaded(Map.of(values.keys(), key => ("{key}", values[key] + histories[key])))
+  :loaded(entries.values())
 }
 
-fn actual(limit: Limit) -> Outcome {
+fn items_of(words: [Word], chain: Chain) -> List<(Text, Chain)> {
+  words.map(word => (copy word.meaning, chain))
+}
+
+fn actual(folder: Folder, limit: Limit) -> Outcome {
   var loader = new_loader()
-  config = loader.load("top.conf", limit) catch e {
-    kind = if e.problem is :cycle(includes) {
-      "cycle {joined(includes)}"
-    } else {
-      "{e.problem.name}"
+  if folder.allows_link_out {
+    loader.allow_outside("out.conf", grants.readable("./private.conf"))
+  }
+
+  if folder.allows_escape {
+    loader.allow_outside("../private.conf", grants.readable("./private.conf"))
+  }
+
+  config = loader.load("top.conf", limit) catch error { return :refused(error) }
+  :loaded(config.keys().map(key => {
+    setting = config.get(key) else panic("it's listed")
+    Entry {
+      key,
+      value: setting.value,
+      items: setting.items().map(items => items.map(item => (item.text, item.origin.chain()))),
+      history: setting.history.map(assignment => assignment.origin.chain()),
     }
-
-    return :refused(kind, joined(e.chain))
-  }
-
-  :loaded(Map.of(config.keys(), key => (key, in_brief(config.get(key) else panic("it's listed")))))
-}
-
-fn joined(places: [layers.Place]) -> Text { places.map(place => "{place}").join(" -> ") }
-
-fn in_brief(setting: layers.Setting) -> Text {
-  value = match setting.value {
-    :text(text) => "text {text}"
-    :list(items) => "list {items.join(" ")}"
-  }
-
-  value + setting.history.map(assignment => "; {assignment.origin}").join("")
+  }))
 }
 
 test "any folder loads as the model says" (folder: Folder, limit: Limit) {
   write(folder)
-  expect actual(limit) == model(folder, limit)
+  expect actual(folder, limit) == model(folder, limit)
 }
 
-// Most generated folders have a bad include. In these, each file includes the next, and only ever a
+// Most generated folders have a bad line. In these, each file includes the next, and only ever a
 // later one, so that loads go deep and reach the merge.
 test "a folder with sound includes loads as the model says" (folder: Folder, limit: Limit) {
   sound = Folder {
-    top: descending(folder.top, :top),
-    base: descending(folder.base, :base),
-    env: descending(folder.env, :env),
-    host: descending(folder.host, :host),
+    ..folder,
+    top: descending(folder.top, :top, :include(:base)),
+    base: descending(folder.base, :base, :include(:env)),
+    env: descending(folder.env, :env, :include(:host)),
+    host: descending(folder.host, :host, :include(:link_out)),
+    private: descending(folder.private, :private, :comment),
+    allows_link_out: true,
+    allows_escape: true,
   }
 
   write(sound)
-  expect actual(limit) == model(sound, limit) and actual(3) == model(sound, 3)
+  expect actual(sound, limit) == model(sound, limit) and actual(sound, 4) == model(sound, 4)
 }
 
-fn descending(lines: [Line], file: File) -> List<Line> {
-  next: Line = if file == :host { :comment } else { :include(File.all[Int(file) + 1]) }
-  var sound = lines.map(line => {
-    if line is :include(other) and not Int(file) < Int(other) <= Int(File.host) {
-      next
-    } else {
-      line
-    }
+// Puts `next` in the place of each line that could stop a load.
+fn descending(lines: [Line], file: File, next: Line) -> List<Line> {
+  var sound = lines.map(line => match line {
+    :include(name) if not Int(file) < Int(name.file else :top) => next
+    :malformed => next
+    else => line
   })
 
   if sound.size < 4 { sound.insert(sound.size / 2, next) }
@@ -160,19 +238,36 @@ fn descending(lines: [Line], file: File) -> List<Line> {
 }
 
 test "every way that three files can include each other loads as the model says" {
-  targets = [File.top, :base, :env]
+  targets = each([Name.top, :base, :env], [Name.hard_link, :link, :folder_link])
   graph = each(0..512)
   lines = List.filled_by(3, from => {
     List.filled_by(3, to => {
       if (graph >> (from * 3 + to)) & 1 == 1 {
         Line.include(targets[to])
       } else {
-        :extend(:a, u8(to))
+        :extend(:a, [Word.all[to]])
       }
     })
   })
 
-  folder = Folder { top: lines[0], base: lines[1], env: lines[2], host: [] }
+  folder = Folder { top: lines[0], base: lines[1], env: lines[2] }
   write(folder)
-  for limit in 0..=3 { expect actual(limit) == model(folder, limit) }
+  for limit in 0..=3 { expect actual(folder, limit) == model(folder, limit) }
+}
+
+test "every two names load as the model says, whichever of them are allowed" {
+  (first, second) = (each(Name.all), each(Name.all))
+  lines: Lines = [:extend(:a, [:plain]), :include(second)]
+  folder = Folder {
+    top: [:include(first), :extend(:a, [])],
+    base: if first.file == :base { lines } else { [] },
+    env: if first.file == :env { lines } else { [] },
+    host: if first.file == :host { lines } else { [] },
+    private: if first.file == :private { lines } else { [:set_list(:a, [:empty])] },
+    allows_link_out: each(true, false),
+    allows_escape: each(true, false),
+  }
+
+  write(folder)
+  for limit in 0..=2 { expect actual(folder, limit) == model(folder, limit) }
 }
