@@ -42,6 +42,10 @@ pub fn Loader.new(take root: grants.Readable) -> Loader { Loader { files: Files.
 // Nothing beside that file is allowed, so each outside file that it includes needs its own call.
 pub restricted fn Loader.allow_outside(edit self, path: Str, take file: grants.Readable) {
   weakens "Whoever can write to this file outside the root chooses the program's settings."
+  claim Files.add_outside called
+  claim before Files.add_outside(_, name, handle) {
+    name == names.from_root(path) and identical(handle, old file)
+  }
 
   @files.add_outside(names.from_root(path), file)
 }

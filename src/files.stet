@@ -12,6 +12,7 @@ pub type Files {
   outside: Map<Name, grants.Readable>,  // Each handle is for one file, which it calls ".".
 }
   claim every pub method except [add_outside] { identical(@outside, old @outside) }
+  claim every pub method { identical(@root, old @root) }
 
 pub fn Files.new(take root: grants.Readable) -> Files {
   claim identical(result.root, old root) and result.outside.is_empty()
@@ -20,9 +21,12 @@ pub fn Files.new(take root: grants.Readable) -> Files {
 }
 
 pub fn Files.add_outside(edit self, take name: Name, take file: grants.Readable) {
-  claim identical(@root, old @root)
+  // The name gets this handle, even if it had one, and every other name keeps its own.
   claim every other: Name {
-    @outside.has(other) == (other == old name or (old @outside).has(other))
+    identical(
+      @outside.get(other),
+      if other == old name { some(old file) } else { (old @outside).get(other) },
+    )
   }
 
   _ = @outside.put(name, file)
@@ -36,6 +40,19 @@ pub fn Files.identify(edit self, name: Name) -> FileId fails Problem {
   claim never uses files except [grants.Readable.stat, grants.Readable.open, io.File.stat]
   claim if not name.is_in_root() and not (old @outside).has(name) {
     fails :outside_root(_) and grants.Readable.stat never called
+  }
+
+  // The file that's identified is the one that `read` will read.
+  claim before grants.Readable.stat(handle, below) {
+    (old self).leads_to(name, handle, below) or Files.stat_in_root failed _
+  }
+
+  claim before grants.Readable.open(handle, below) { (old self).leads_to(name, handle, below) }
+
+  // The id is the disk's own, of an ordinary file and not of a link to it.
+  claim if succeeds {
+    (last grants.Readable.stat returned some(stat) and is_id_of(result, stat))
+      or (last io.File.stat returned stat and is_id_of(result, stat))
   }
 
   path = "{name}"
@@ -66,12 +83,15 @@ fn Files.stat_in_root(edit self, path: Str) -> io.Stat? {
 
 pub fn Files.read(self, name: Name) -> Text fails Problem {
   claim never uses files except [grants.Readable.read_text, grants.Readable.stat]
-  claim before grants.Readable.read_text(handle, below) {
-    if @outside.get(name) is some(file) {
-      identical(handle, file) and below == "."
-    } else {
-      identical(handle, @root) and name.is_in_root()
-    }
+  claim before grants.Readable.read_text(handle, below) { @leads_to(name, handle, below) }
+
+  // The result is what was read, and a file that can be read is never refused.
+  claim if succeeds {
+    last grants.Readable.read_text returned text and text == result
+  }
+
+  claim if @outside.has(name) or name.is_in_root() {
+    succeeds or grants.Readable.read_text failed _
   }
 
   path = "{name}"
@@ -102,4 +122,17 @@ fn Files.has_link(self, path: Str) -> Bool {
   }
 
   false
+}
+
+// A name stands for the file that the marked call gave for it, or else for that path in the root.
+spec fn Files.leads_to(self, name: Name, handle: grants.Readable, below: Str) -> Bool {
+  if @outside.get(name) is some(file) {
+    identical(handle, file) and below == "."
+  } else {
+    identical(handle, @root) and name.is_in_root() and below == name.text()
+  }
+}
+
+spec fn is_id_of(id: FileId, stat: io.Stat) -> Bool {
+  stat.kind == :file and id.device == stat.device and id.inode == stat.inode
 }
