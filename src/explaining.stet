@@ -11,11 +11,17 @@ pub fn Setting.items(self) -> List<Item>? {
     :list(texts) => result is some(items) and items.map(item => item.text) == texts
   }
 
+  // Each item has the whole origin of the line that added it.
+  claim if result is some(items) {
+    identical(items.map(item => item.origin), origins_after(@history))
+  }
+
   if @value is :text(_) { return none }
 
   var items = List<Item>()
   for at, assignment in @history {
     invariant items.map(item => item.text) == items_after(@history[..at])
+    invariant identical(items.map(item => item.origin), origins_after(@history[..at]))
 
     if assignment.change is :set(_) { items.clear() }
     if assignment.change is :set(:list(added)) | :extend(added) {
@@ -44,4 +50,14 @@ fn describe(assignment: Assignment) -> Text {
   line = "{assignment.origin.place()} {action}"
   include = assignment.origin.included_by else return line
   "{line} (included by {include.value})"
+}
+
+// The origin of each text that `items_after` lists.
+spec fn origins_after(history: [Assignment]) -> [Origin] {
+  last = history.last() else return []
+  match last.change {
+    :set(:list(items)) => items.map(_ => last.origin)
+    :set(:text(_)) => []
+    :extend(more) => origins_after(history[..history.size - 1]) + more.map(_ => last.origin)
+  }
 }

@@ -10,17 +10,34 @@ pub type Name { is_absolute: Bool, climbs: Size, parts: List<Text> }
 
 // Resolves a path that the caller gave.
 pub fn from_root(path: Str) -> Name {
+  claim result.spot() == destination(Spot {}, path)
+
   Name { is_absolute: false, climbs: 0, parts: [] }.follow(path)
 }
 
 // Resolves a path that's written in this file, and so starts in this file's folder.
-pub fn Name.beside(self, path: Str) -> Name { @follow("..").follow(path) }
+pub fn Name.beside(self, path: Str) -> Name {
+  claim result.spot() == destination(@spot().parent(), path)
+
+  @follow("..").follow(path)
+}
 
 // A path that leaves the root stays outside even if it comes back, since we aren't told what the
 // root is called.
-pub fn Name.is_in_root(self) -> Bool { not @is_absolute and @climbs == 0 }
+pub fn Name.is_in_root(self) -> Bool {
+  // The path of such a name never goes up. That of any other starts above the root.
+  claim if result {
+    not @text().starts_with("/") and not @text().parts('/').has("..")
+  } else {
+    @text().starts_with("/") or @text().starts_with("../")
+  }
+
+  not @is_absolute and @climbs == 0
+}
 
 fn Name.follow(take self, path: Str) -> Name {
+  claim result.spot() == destination((old self).spot(), path)
+
   var name = if path.starts_with("/") {
     Name { is_absolute: true, climbs: 0, parts: [] }
   } else {
@@ -28,6 +45,8 @@ fn Name.follow(take self, path: Str) -> Name {
   }
 
   for part in path.split('/') {
+    invariant walked(name.spot(), _rest.remaining()) == destination((old self).spot(), path)
+
     match part {
       "" | "." => {}
       ".." => if name.parts.pop() is none and not name.is_absolute { name.climbs += 1 }
@@ -40,8 +59,61 @@ fn Name.follow(take self, path: Str) -> Name {
 
 Name is Shown {
   fn text(self) -> Text {
+    claim if not @is_absolute and @climbs == 0 {
+      if @parts.is_empty() { result == "." } else { result.parts('/') == @parts }
+    }
+
+    claim if not @is_absolute and @climbs > 0 { result.starts_with("../") }
+
+    proof repeat_starts_with("../", @climbs)
+    proof if not @parts.is_empty() { split_undoes_join(@parts) }
     start = if @is_absolute { "/" } else { "../".repeat(@climbs) }
     path = start + @parts.join("/")
     if path.is_empty() { "." } else { path }
   }
+}
+
+// The claims above are written in these terms.
+
+// A Name with no limits on its size.
+spec data Spot { is_absolute: Bool = false, climbs: Int = 0, parts: List<List<u8>> = [] }
+
+spec fn Name.spot(self) -> Spot {
+  Spot { is_absolute: @is_absolute, climbs: @climbs, parts: @parts }
+}
+
+// The top of the disk is its own parent.
+spec fn Spot.parent(self) -> Spot {
+  if @parts.size > 0 { return Spot { ..self, parts: @parts[..@parts.size - 1] } }
+  if @is_absolute { self } else { Spot { ..self, climbs: @climbs + 1 } }
+}
+
+spec fn destination(folder: Spot, path: [u8]) -> Spot {
+  walked(if path.starts_with("/") { Spot { is_absolute: true } } else { folder }, path.parts('/'))
+}
+
+spec fn walked(from: Spot, segments: [[u8]]) -> Spot {
+  segment = segments.first() else return from
+  next = if segment == ".." {
+    from.parent()
+  } else if segment == "" or segment == "." {
+    from
+  } else {
+    Spot { ..from, parts: from.parts + [segment] }
+  }
+
+  walked(next, segments[1..])
+}
+
+proof fn split_undoes_join(parts: [[u8]]) {
+  require parts.size > 0, every part in parts { not part.has('/') }
+  claim parts.join("/").parts('/') == parts
+
+  last = parts[parts.size - 1]
+  parts_join(parts[..parts.size - 1].join("/"), '/', last)
+  if parts.size > 1 { split_undoes_join(parts[..parts.size - 1]) }
+}
+
+proof fn repeat_starts_with(part: Str, count: Int) {
+  claim if count > 0 { part.bytes.repeat(count).starts_with(part) }
 }
