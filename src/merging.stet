@@ -2,7 +2,7 @@
 part explaining, getters
 
 import ./errors { Error, error_at }
-import ./origins { Origin }
+import ./origins { Origin, Place, chain_to }
 import ./syntax { write_value }
 import ./values { Change, Value }
 
@@ -34,6 +34,13 @@ pub fn Config.keys(self) -> List<Text> { @settings.keys() }
 pub fn merge(assignments: [Assignment]) -> Config fails Error {
   claim if succeeds { records(result, assignments) }
   claim fails == any at in 0..assignments.size { extends_text(assignments[..at], assignments[at]) }
+
+  // The error is about the first such line. It has that line's chain, and names the text's line.
+  claim if fails error {
+    any at in 0..assignments.size {
+      is_first_clash(assignments, at) and reports_clash(error, assignments[..at], assignments[at])
+    }
+  }
 
   // No key is left with a stale value, and none is blamed on the wrong line.
   claim if succeeds {
@@ -119,4 +126,18 @@ spec fn extends_text(earlier: [Assignment], next: Assignment) -> Bool {
   next.change is :extend(_)
     and assignments_to(next.key, earlier).last() is some(last)
     and last.change is :set(:text(_))
+}
+
+spec fn is_first_clash(assignments: [Assignment], at: Int) -> Bool {
+  0 <= at < assignments.size
+    and extends_text(assignments[..at], assignments[at])
+    and every i in 0..at { not extends_text(assignments[..i], assignments[i]) }
+}
+
+spec fn reports_clash(error: Error, earlier: [Assignment], next: Assignment) -> Bool {
+  error.chain == chain_to(next.origin)
+    and error.problem is :extends_text(key, set_at)
+    and key == next.key
+    and assignments_to(key, earlier).last() is some(last)
+    and set_at == Place { file: last.origin.file, line: last.origin.line }
 }

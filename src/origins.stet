@@ -19,7 +19,7 @@ pub fn Origin.place(self) -> Place { Place { file: @file, line: @line } }
 
 // Returns the includes that led here, starting in the top file, and then this line itself.
 pub fn Origin.chain(self) -> List<Place> {
-  claim result == includes_in(@included_by) + [Place { file: @file, line: @line }]
+  claim result == chain_to(self)
 
   var places: List<Place> = [@place()], next = @included_by
   while next is some(include) {
@@ -39,4 +39,9 @@ pub fn describe_chain(chain: [Place]) -> Text { chain.map(place => "{place}").jo
 pub spec fn includes_in(included_by: Frozen<Origin>?) -> [Place] {
   include = included_by else return []
   includes_in(include.included_by) + [Place { file: include.file, line: include.line }]
+}
+
+// Those includes, and then the line itself.
+pub spec fn chain_to(origin: Origin) -> [Place] {
+  includes_in(origin.included_by) + [Place { file: origin.file, line: origin.line }]
 }
