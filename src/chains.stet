@@ -3,7 +3,8 @@
 import ./errors { Problem }
 import ./files { FileId, Files }
 import ./names { Name }
-import ./origins { Origin, Place, includes_in }
+import ./origins { Origin, Place, chain_to, includes_in }
+import ./pasting { Disk, Finding, Step, as_what, has_read_from, in_file, in_line, in_lines, places }
 
 pub type Chain { pub readonly depth_limit: Size, open: List<OpenFile> }
   claim @open.size <= @depth_limit + 1
@@ -15,6 +16,7 @@ pub type Chain { pub readonly depth_limit: Size, open: List<OpenFile> }
 
   // The includes that a file remembers are the lines at which the files above it have stopped.
   claim every depth, file in @open { includes_in(file.included_by) == places_of(@open[..depth]) }
+  claim every file in @open { file.label == file.name.text() }
 
 type OpenFile {
   id: FileId,
@@ -60,6 +62,18 @@ pub fn Chain.enter(edit self, edit files: Files, take name: Name) fails Problem 
     }
   }
 
+  // What's found in the file comes before all that was still to come.
+  claim every disk: Disk {
+    if has_read_from(disk) {
+      found = in_file(disk, old name, (old self).steps(), old @depth_limit)
+      if fails problem {
+        found == [Finding { what: as_what(problem), chain: places((old self).steps()) }]
+      } else {
+        @to_come(disk) == found + (old self).to_come(disk)
+      }
+    }
+  }
+
   label = "{name}"
   id = files.identify(name)
 
@@ -86,7 +100,21 @@ pub fn Chain.next_line(edit self) -> Line? {
     includes_in(line.origin.included_by) + [line.origin.place()] == places_of(@open)
   }
 
+  // No line is skipped or repeated.
+  claim every disk: Disk {
+    (old self).to_come(disk)
+      == if result is some(line) {
+        in_line(disk, line.file, line.text, @steps(), @depth_limit) + @to_come(disk)
+      } else {
+        []
+      }
+  }
+
+  claim if result is some(line) { chain_to(line.origin) == places(@steps()) }
+
   while edit @open.last() is some(file) {
+    invariant every disk: Disk { @to_come(disk) == (old self).to_come(disk) }
+
     if file.lines.get(file.lines_read) is some(text) {
       file.lines_read += 1
       return Line { text, file: file.name, origin: file.origin() }
@@ -103,3 +131,20 @@ spec fn places_of(open: [OpenFile]) -> [Place] {
 }
 
 spec fn ids_of(open: [OpenFile]) -> [FileId] { open.map(file => file.id) }
+
+// The line at which each open file has stopped.
+pub spec fn Chain.steps(self) -> [Step] { steps_of(@open) }
+
+spec fn steps_of(open: [OpenFile]) -> [Step] {
+  open.map(file => Step { id: file.id, place: Place { file: file.label, line: file.lines_read } })
+}
+
+// All that's still to be found: in the rest of the current file, and then of each file above it.
+pub spec fn Chain.to_come(self, disk: Disk) -> [Finding] { rest_of(disk, @open, @depth_limit) }
+
+spec fn rest_of(disk: Disk, open: [OpenFile], limit: Size) -> [Finding] {
+  file = open.last() else return []
+  above = open[..open.size - 1]
+  in_lines(disk, file.name, file.id, file.lines, file.lines_read, steps_of(above), limit)
+    + rest_of(disk, above, limit)
+}
