@@ -12,6 +12,8 @@ import ./src/includes
 import ./src/merging
 import ./src/names
 import ./src/origins
+import ./src/outcomes { is_merged_from, is_refused_for }
+import ./src/pasting { Snapshot, has_read_from, in_file }
 import ./src/values
 
 pub type Config = merging.Config
@@ -59,5 +61,19 @@ pub fn Loader.load(edit self, top: Str, depth_limit: Size = default_depth_limit)
   claim never uses files except [Files.identify, Files.read]
   claim before includes.expand(_, _, limit) { limit == depth_limit }
 
-  merging.merge(includes.expand(edit @files, names.from_root(top), depth_limit))
+  // The config, or else the error, is the one that the lines of the files call for.
+  claim every disk: Snapshot {
+    if has_read_from(disk) {
+      found = in_file(disk, names.from_root(top), [], depth_limit)
+      if succeeds {
+        is_merged_from(result, found)
+      } else {
+        fails error and is_refused_for(error, found)
+      }
+    }
+  }
+
+  assignments = includes.expand(edit @files, names.from_root(top), depth_limit)
+  proof outcomes.clashes_agree(assignments)
+  merging.merge(assignments)
 }

@@ -4,7 +4,9 @@ import ./errors { Problem }
 import ./files { FileId, Files }
 import ./names { Name }
 import ./origins { Origin, Place, chain_to, includes_in }
-import ./pasting { Disk, Finding, Step, as_what, has_read_from, in_file, in_line, in_lines, places }
+import ./pasting {
+  Snapshot, Finding, Step, as_what, has_read_from, in_file, in_line, in_lines, places,
+}
 
 pub type Chain { pub readonly depth_limit: Size, open: List<OpenFile> }
   claim @open.size <= @depth_limit + 1
@@ -63,7 +65,7 @@ pub fn Chain.enter(edit self, edit files: Files, take name: Name) fails Problem 
   }
 
   // What's found in the file comes before all that was still to come.
-  claim every disk: Disk {
+  claim every disk: Snapshot {
     if has_read_from(disk) {
       found = in_file(disk, old name, (old self).steps(), old @depth_limit)
       if fails problem {
@@ -101,7 +103,7 @@ pub fn Chain.next_line(edit self) -> Line? {
   }
 
   // No line is skipped or repeated.
-  claim every disk: Disk {
+  claim every disk: Snapshot {
     (old self).to_come(disk)
       == if result is some(line) {
         in_line(disk, line.file, line.text, @steps(), @depth_limit) + @to_come(disk)
@@ -113,7 +115,7 @@ pub fn Chain.next_line(edit self) -> Line? {
   claim if result is some(line) { chain_to(line.origin) == places(@steps()) }
 
   while edit @open.last() is some(file) {
-    invariant every disk: Disk { @to_come(disk) == (old self).to_come(disk) }
+    invariant every disk: Snapshot { @to_come(disk) == (old self).to_come(disk) }
 
     if file.lines.get(file.lines_read) is some(text) {
       file.lines_read += 1
@@ -140,9 +142,9 @@ spec fn steps_of(open: [OpenFile]) -> [Step] {
 }
 
 // All that's still to be found: in the rest of the current file, and then of each file above it.
-pub spec fn Chain.to_come(self, disk: Disk) -> [Finding] { rest_of(disk, @open, @depth_limit) }
+pub spec fn Chain.to_come(self, disk: Snapshot) -> [Finding] { rest_of(disk, @open, @depth_limit) }
 
-spec fn rest_of(disk: Disk, open: [OpenFile], limit: Size) -> [Finding] {
+spec fn rest_of(disk: Snapshot, open: [OpenFile], limit: Size) -> [Finding] {
   file = open.last() else return []
   above = open[..open.size - 1]
   in_lines(disk, file.name, file.id, file.lines, file.lines_read, steps_of(above), limit)

@@ -5,7 +5,7 @@ import ./files { Files }
 import ./merging { Assignment }
 import ./names { Name }
 import ./origins { includes_in }
-import ./pasting { Disk, as_findings, has_read_from, in_file, stops_at }
+import ./pasting { Snapshot, as_findings, has_read_from, in_file, stops_at }
 import ./syntax
 
 pub fn expand(edit files: Files, top: Name, depth_limit: Size) -> List<Assignment> fails Error {
@@ -20,7 +20,7 @@ pub fn expand(edit files: Files, top: Name, depth_limit: Size) -> List<Assignmen
 
   // The result has every line that sets or extends a key, in order, each with its file, its number
   // and its includes. It only fails if a line is at fault, and then with the first one's chain.
-  claim every disk: Disk {
+  claim every disk: Snapshot {
     if has_read_from(disk) {
       found = in_file(disk, top, [], depth_limit)
       if succeeds { as_findings(result) == found } else { fails error and stops_at(found, error) }
@@ -32,7 +32,7 @@ pub fn expand(edit files: Files, top: Name, depth_limit: Size) -> List<Assignmen
 
   while chain.next_line() is some(line) {
     invariant chain.depth_limit == depth_limit
-    invariant every disk: Disk {
+    invariant every disk: Snapshot {
       if has_read_from(disk) {
         as_findings(assignments) + chain.to_come(disk) == in_file(disk, top, [], depth_limit)
       }

@@ -122,7 +122,7 @@ spec fn items_after(history: [Assignment]) -> [Text] {
   }
 }
 
-spec fn extends_text(earlier: [Assignment], next: Assignment) -> Bool {
+pub spec fn extends_text(earlier: [Assignment], next: Assignment) -> Bool {
   next.change is :extend(_)
     and assignments_to(next.key, earlier).last() is some(last)
     and last.change is :set(:text(_))

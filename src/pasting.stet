@@ -9,22 +9,22 @@ import ./syntax
 import ./values { Change }
 
 // How each name would be answered, if it were looked up or read.
-pub spec data Disk { ids: SpecMap<Name, Lookup>, texts: SpecMap<Name, Reading> }
+pub spec data Snapshot { ids: SpecMap<Name, Lookup>, texts: SpecMap<Name, Reading> }
 
 pub type Lookup = found(FileId) | refused(Problem)
 pub type Reading = found(Text) | refused(Problem)
 
-spec fn Disk.id_of(self, name: Name) -> Lookup {
+spec fn Snapshot.id_of(self, name: Name) -> Lookup {
   @ids.get(name) else :refused(:unreadable(name.text(), :missing))
 }
 
-spec fn Disk.text_of(self, name: Name) -> Reading {
+spec fn Snapshot.text_of(self, name: Name) -> Reading {
   @texts.get(name) else :refused(:unreadable(name.text(), :missing))
 }
 
 // Every answer so far has been this disk's. Some disk is like that, unless one name has had two
 // different answers, as when a file is rewritten between two includes of it.
-pub spec fn has_read_from(disk: Disk) -> Bool {
+pub spec fn has_read_from(disk: Snapshot) -> Bool {
   (every Files.identify(_, name) returned id { disk.id_of(name) == :found(id) })
     and (every Files.identify(_, name) failed problem { disk.id_of(name) == :refused(problem) })
     and (every Files.read(_, name) returned text { disk.text_of(name) == :found(text) })
@@ -59,7 +59,7 @@ pub data Step { id: FileId, place: Place }
 pub spec fn places(steps: [Step]) -> [Place] { steps.map(step => step.place) }
 
 // All that's found in the file `name`, which the includes in `above` led to.
-pub spec fn in_file(disk: Disk, name: Name, above: [Step], limit: Size) -> [Finding] {
+pub spec fn in_file(disk: Snapshot, name: Name, above: [Step], limit: Size) -> [Finding] {
   decreases (max(limit + 1 - above.size, 0), 0, 0)
 
   chain = places(above)
@@ -84,7 +84,7 @@ pub spec fn in_file(disk: Disk, name: Name, above: [Step], limit: Size) -> [Find
 
 // All that's found in a file's lines, once `done` of them have been read.
 pub spec fn in_lines(
-  disk: Disk,
+  disk: Snapshot,
   name: Name,
   id: FileId,
   lines: [Str],
@@ -101,7 +101,7 @@ pub spec fn in_lines(
 }
 
 // All that's found in one line of the file `name`. The last step of `here` is that line.
-pub spec fn in_line(disk: Disk, name: Name, line: Str, here: [Step], limit: Size) -> [Finding] {
+pub spec fn in_line(disk: Snapshot, name: Name, line: Str, here: [Step], limit: Size) -> [Finding] {
   decreases (max(limit + 1 - here.size, 0), 1, 0)
 
   chain = places(here)
