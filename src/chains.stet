@@ -76,6 +76,10 @@ pub fn Chain.enter(edit self, edit files: Files, take name: Name) fails Problem 
     }
   }
 
+  claim if succeeds {
+    @work_left() < (old self).work_left() + (old self).include_work()
+  }
+
   label = "{name}"
   id = files.identify(name)
 
@@ -93,6 +97,7 @@ pub fn Chain.enter(edit self, edit files: Files, take name: Name) fails Problem 
 
 // A file stays open until the call after its last line, since that line may be an include.
 pub fn Chain.next_line(edit self) -> Line? {
+  claim terminates
   claim @depth_limit == old @depth_limit
   claim if result is some(line) { includes_in(line.origin.included_by).size <= @depth_limit }
 
@@ -114,7 +119,10 @@ pub fn Chain.next_line(edit self) -> Line? {
 
   claim if result is some(line) { chain_to(line.origin) == places(@steps()) }
 
+  claim if result is not none { @work_left() + @include_work() <= (old self).work_left() }
+
   while edit @open.last() is some(file) {
+    invariant @work_left() <= (old self).work_left()
     invariant every disk: Snapshot { @to_come(disk) == (old self).to_come(disk) }
 
     if file.lines.get(file.lines_read) is some(text) {
@@ -149,4 +157,34 @@ spec fn rest_of(disk: Snapshot, open: [OpenFile], limit: Size) -> [Finding] {
   above = open[..open.size - 1]
   in_lines(disk, file.name, file.id, file.lines, file.lines_read, steps_of(above), limit)
     + rest_of(disk, above, limit)
+}
+
+// Loading ends because this falls with each line, whatever the files hold and even if they change.
+// It's the most lines that could still be read.
+pub spec fn Chain.work_left(self) -> Int {
+  claim result >= 0
+
+  work_in(@open, @depth_limit)
+}
+
+// The most lines that a line of the current file can stand for.
+pub spec fn Chain.include_work(self) -> Int {
+  claim result >= 1
+
+  line_work(@depth_limit + 1 - @open.size)
+}
+
+spec fn work_in(open: [OpenFile], limit: Int) -> Int {
+  claim result >= 0
+
+  file = open.last() else return 0
+  lines_left = max(file.lines.size - file.lines_read, 0)
+  work_in(open[..open.size - 1], limit) + lines_left * line_work(limit + 1 - open.size)
+}
+
+// A line stands for itself, and if it has levels below it, for the longest file that a List holds.
+pub spec fn line_work(levels_below: Int) -> Int {
+  claim result >= 1
+
+  if levels_below <= 0 { 1 } else { 1 + (1 << 56) * line_work(levels_below - 1) }
 }

@@ -1,5 +1,5 @@
 // Follows a top file's includes, and lists the assignments in the order in which they're met.
-import ./chains { Chain }
+import ./chains { Chain, line_work }
 import ./errors { Error, error_at }
 import ./files { Files }
 import ./merging { Assignment }
@@ -27,10 +27,15 @@ pub fn expand(edit files: Files, top: Name, depth_limit: Size) -> List<Assignmen
     }
   }
 
+  // The loop ends, since each pass takes a line. `claim terminates` can't say so, because nothing
+  // limits how long the disk takes over a read.
+  claim Chain.next_line.calls.size <= line_work(depth_limit + 1)
+
   var chain = Chain.new(depth_limit), assignments = List<Assignment>()
   chain.enter(edit files, top) catch problem { fail Error { problem, chain: [] } }
 
   while chain.next_line() is some(line) {
+    invariant Chain.next_line.calls.size + chain.work_left() < line_work(depth_limit + 1)
     invariant chain.depth_limit == depth_limit
     invariant every disk: Snapshot {
       if has_read_from(disk) {

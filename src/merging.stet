@@ -32,6 +32,7 @@ pub fn Config.get(self, key: Str) -> read Setting? { @settings.get(key) }
 pub fn Config.keys(self) -> List<Text> { @settings.keys() }
 
 pub fn merge(assignments: [Assignment]) -> Config fails Error {
+  claim terminates
   claim if succeeds { records(result, assignments) }
   claim fails == any at in 0..assignments.size { extends_text(assignments[..at], assignments[at]) }
 

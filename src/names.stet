@@ -10,6 +10,7 @@ pub type Name { is_absolute: Bool, climbs: Size, parts: List<Text> }
 
 // Resolves a path that the caller gave.
 pub fn from_root(path: Str) -> Name {
+  claim terminates
   claim result.spot() == destination(Spot {}, path)
 
   Name { is_absolute: false, climbs: 0, parts: [] }.follow(path)
@@ -17,6 +18,7 @@ pub fn from_root(path: Str) -> Name {
 
 // Resolves a path that's written in this file, and so starts in this file's folder.
 pub fn Name.beside(self, path: Str) -> Name {
+  claim terminates
   claim result.spot() == destination(@spot().parent(), path)
 
   @follow("..").follow(path)

@@ -19,6 +19,7 @@ pub fn Origin.place(self) -> Place { Place { file: @file, line: @line } }
 
 // Returns the includes that led here, starting in the top file, and then this line itself.
 pub fn Origin.chain(self) -> List<Place> {
+  claim terminates
   claim result == chain_to(self)
 
   var places: List<Place> = [@place()], next = @included_by
