@@ -80,6 +80,12 @@ pub fn Chain.enter(edit self, edit files: Files, take name: Name) fails Problem 
     @work_left() < (old self).work_left() + (old self).include_work()
   }
 
+  claim if succeeds {
+    every line: Written {
+      @has_unread(line) == ((old self).has_unread(line) or was_read(line))
+    }
+  }
+
   label = "{name}"
   id = files.identify(name)
 
@@ -121,7 +127,20 @@ pub fn Chain.next_line(edit self) -> Line? {
 
   claim if result is not none { @work_left() + @include_work() <= (old self).work_left() }
 
+  // It takes one unread line, and only returns none when there are no more.
+  claim if result is some(line) {
+    (old self).has_unread(line.written())
+  } else {
+    every written: Written { not @has_unread(written) }
+  }
+
+  claim every written: Written {
+    (old self).has_unread(written)
+      == (@has_unread(written) or (result is some(line) and written == line.written()))
+  }
+
   while edit @open.last() is some(file) {
+    invariant every line: Written { @has_unread(line) == (old self).has_unread(line) }
     invariant @work_left() <= (old self).work_left()
     invariant every disk: Snapshot { @to_come(disk) == (old self).to_come(disk) }
 
@@ -187,4 +206,26 @@ pub spec fn line_work(levels_below: Int) -> Int {
   claim result >= 1
 
   if levels_below <= 0 { 1 } else { 1 + (1 << 56) * line_work(levels_below - 1) }
+}
+
+// A line as it's written in its file.
+pub data Written { place: Place, text: Text }
+
+pub spec fn Line.written(self) -> Written { Written { place: @origin.place(), text: @text } }
+
+// Says whether some read of the line's file had that text at that line.
+pub spec fn was_read(line: Written) -> Bool {
+  any Files.read(_, name) returned contents {
+    name.text() == line.place.file and contents.lines().get(line.place.line - 1) == some(line.text)
+  }
+}
+
+pub spec fn Chain.has_unread(self, line: Written) -> Bool {
+  opaque
+
+  any file in @open {
+    file.label == line.place.file
+      and line.place.line > file.lines_read
+      and file.lines.get(line.place.line - 1) == some(line.text)
+  }
 }

@@ -1,5 +1,5 @@
 // Follows a top file's includes, and lists the assignments in the order in which they're met.
-import ./chains { Chain, line_work }
+import ./chains { Chain, Written, line_work, was_read }
 import ./errors { Error, error_at }
 import ./files { Files }
 import ./merging { Assignment }
@@ -27,15 +27,45 @@ pub fn expand(edit files: Files, top: Name, depth_limit: Size) -> List<Assignmen
     }
   }
 
+  // No line of a file that was read is lost, and no value is blamed on a line that doesn't say it.
+  // These don't rest on `in_file`, and hold even if files change during the load.
+  claim if succeeds {
+    every line: Written {
+      if was_read(line) and assigns(line) {
+        any assignment in result { says(line, assignment) }
+      }
+    }
+  }
+
+  claim if succeeds {
+    every assignment in result {
+      any line: Written { was_read(line) and says(line, assignment) }
+    }
+  }
+
   // The loop ends, since each pass takes a line. `claim terminates` can't say so, because nothing
   // limits how long the disk takes over a read.
   claim Chain.next_line.calls.size <= line_work(depth_limit + 1)
 
   var chain = Chain.new(depth_limit), assignments = List<Assignment>()
+  spec var sources: [Written] = []  // the line of each assignment
   chain.enter(edit files, top) catch problem { fail Error { problem, chain: [] } }
 
   while chain.next_line() is some(line) {
     invariant Chain.next_line.calls.size + chain.work_left() < line_work(depth_limit + 1)
+    invariant every written: Written {
+      if chain.has_unread(written) { was_read(written) }
+    }
+
+    invariant every written: Written {
+      if was_read(written) and assigns(written) {
+        chain.has_unread(written) or sources.has(written)
+      }
+    }
+
+    invariant every source in sources { was_read(source) }
+    invariant sources.size == assignments.size
+    invariant every at, source in sources { says(source, assignments[at]) }
     invariant chain.depth_limit == depth_limit
     invariant every disk: Snapshot {
       if has_read_from(disk) {
@@ -43,18 +73,46 @@ pub fn expand(edit files: Files, top: Name, depth_limit: Size) -> List<Assignmen
       }
     }
 
+    prove was_read(line.written())
     statement = syntax.parse_line(line.text) catch e {
       fail error_at(line.origin, :malformed(e.message))
     }
 
     match statement {
       :blank => {}
-      :assign(key, change) => assignments.push(Assignment { key, change, origin: line.origin })
+      :assign(key, change) => {
+        spec sources = sources + [line.written()]
+        assignments.push(Assignment { key, change, origin: line.origin })
+      }
       :include(path) => chain.enter(edit files, line.file.beside(path)) catch problem {
         fail error_at(line.origin, problem)
       }
     }
   }
 
+  // Nothing is unread now, so each line that assigns is the source of some assignment.
+  prove every line: Written {
+    if was_read(line) and assigns(line) { sources.has(line) }
+  }
+
+  prove every source in sources {
+    any assignment in assignments { says(source, assignment) }
+  }
+
   assignments
+}
+
+spec fn says(line: Written, assignment: Assignment) -> Bool {
+  opaque
+
+  line.place == assignment.origin.place()
+    and syntax.parse_line(line.text) returns :assign(key, change)
+    and key == assignment.key
+    and change == assignment.change
+}
+
+spec fn assigns(line: Written) -> Bool {
+  opaque
+
+  syntax.parse_line(line.text) returns :assign(_, _)
 }
