@@ -13,6 +13,29 @@ test "a text without quotes runs to the end of the line or a comment" {
   expect parse_line("includes = 3") == sets("includes", "3")
 }
 
+test "a comment starts after a tab as it does after a space" {
+  expect parse_line("port = 80\t# http") == sets("port", "80")
+}
+
+test "a key has only letters, digits, _, - and ., and keeps its case" {
+  character = Char(u8(each(0..128)))
+  key = "{character}a{character}"
+  is_key = character is 'a'..='z' | 'A'..='Z' | '0'..='9' | '_' | '-' | '.'
+  statement = parse_line("{key} = 1") catch _ { :blank }
+  expect (statement == sets(key, "1")) == is_key
+}
+
+test "only the lower-case word is an include" {
+  expect parse_line("Include = a.conf") == sets("Include", "a.conf")
+}
+
+test "every control character but the tab is refused, wherever it is" {
+  byte = u8(each(0..128))
+  (start, end) = each(("", "a = b"), ("a = b", "c"), (`a = "`, `"`), ("# ", ""), ("include a", ""))
+  is_refused = complaint("{start}{Char(byte)}{end}") == "the line has a control character"
+  expect is_refused == (byte is 0..=8 | 10..=31 | 127)
+}
+
 test "quotes keep blanks, brackets and #, and allow escapes" {
   expect parse_line(`a = ""`) == sets("a", "")
   expect parse_line(`a = " [::1] # b " # c`) == sets("a", " [::1] # b ")
@@ -29,6 +52,7 @@ test "a list is set with = and extended with +=" {
 test "an include names a path" {
   expect parse_line("include ../a b.conf # shared") == :include("../a b.conf")
   expect parse_line(`include "#1.conf"`) == :include("#1.conf")
+  expect parse_line("include EU/[a,b].conf") == :include("EU/[a,b].conf")
 }
 
 fn complaint(line: Str) -> Text {
@@ -55,6 +79,7 @@ test complaint {
   `a = "b\`          => `expected ", \, n or t after the backslash`
   "include"          => "expected a path after include"
   "include = a.conf" => "include takes no = or +="
+  "include += [a]"   => "include takes no = or +="
   "# old\rport = 80" => "the line has a control character"
 }
 

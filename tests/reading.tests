@@ -54,3 +54,14 @@ test "each load reads the files afresh, and a failed one leaves nothing behind" 
   config = loader.load("a.conf")
   expect config.keys() == ["port"] and config.int("port") == 81
 }
+
+test "names and keys that differ in case or in a suffix are unrelated" {
+  layers.fake_folder("config", [
+    ("top.conf", "include A.conf\ninclude a.conf"),
+    ("A.conf", "Log = upper\nlog.level = info"),
+    ("a.conf", "log = lower"),
+  ])
+
+  config = load("top.conf")
+  expect config.keys().map(key => config.text(key)) == ["upper", "info", "lower"]
+}
