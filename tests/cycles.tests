@@ -89,3 +89,12 @@ test "a root that's restricted to certain names still loads them" {
   var loader = layers.Loader.new(grants.readable_files("./config", ["a.conf", "b.conf"], 100))
   expect loader.load("a.conf").keys() == ["port"]
 }
+
+test "the message has every include of a long loop" {
+  for n in 0..17 {
+    layers.fake_folder("config", [("{n}", "include {(n + 1) % 17}")])
+  }
+
+  includes = List.filled_by(17, n => "{n}:1").join(" -> ")
+  expect "{load_error("0")}" == "{includes}: include cycle: {includes} -> 0"
+}

@@ -46,3 +46,16 @@ test "each item of a list remembers the includes that led to its line" {
   expect items.map(item => "{item.origin}")
     == ["web1.conf:1 -> prod.conf:3", "web1.conf:1 -> prod.conf:3", "web1.conf:3"]
 }
+
+test "an explanation leaves out no override and no include, however many there are" {
+  var expected = "port = 16", includes = List<Text>()
+  for n in 0..=16 {
+    next = if n < 16 { "include {n + 1}" } else { "" }
+    layers.fake_folder("config", [("{n}", "port = {n}\n{next}")])
+    expected.add("\n  {n}:1 set it to {n}")
+    if n > 0 { expected.add(" (included by {includes.join(" -> ")})") }
+    includes.push("{n}:2")
+  }
+
+  expect load("0").explain("port") == expected
+}
