@@ -1,6 +1,7 @@
 // The only module that touches the disk.
 import grants
 import io
+import system
 import ./errors { Problem }
 import ./names { Name }
 
@@ -55,6 +56,19 @@ pub fn Files.identify(edit self, name: Name) -> FileId fails Problem {
       or (last io.File.stat returned stat and is_id_of(result, stat))
   }
 
+  // A name that may be read is only refused if the disk fails, or has no ordinary file there.
+  claim if (old @outside).has(name) or name.is_in_root() {
+    succeeds
+      or grants.Readable.open failed _
+      or io.File.stat failed _
+      or grants.Readable.stat failed _
+      or grants.Readable.stat returned none
+      or (last io.File.stat returned stat and stat.kind != :file)
+      or (last grants.Readable.stat returned some(stat)
+        and stat.kind != :file
+        and (stat.kind != :link or (old @outside).has(name)))
+  }
+
   path = "{name}"
   found = if @outside.get(name) is some(file) {
     file.stat(".") catch e { fail :unreadable(path, e.reason) }
@@ -84,6 +98,8 @@ fn Files.stat_in_root(edit self, path: Str) -> io.Stat? {
 pub fn Files.read(self, name: Name) -> Text fails Problem {
   claim never uses files except [grants.Readable.read_text, grants.Readable.stat]
   claim before grants.Readable.read_text(handle, below) { @leads_to(name, handle, below) }
+
+  claim before grants.Readable.read_text(_, _, max_bytes) { max_bytes == system.no_limit }
 
   // The result is what was read, and a file that can be read is never refused.
   claim if succeeds {

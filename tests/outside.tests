@@ -86,3 +86,10 @@ test "an outside file that can't be read is an error, and the root's file isn't 
   Fs.denied = ["/etc/fleet/tls.conf"]
   expect loader.load("a.conf") fails layers.Error { problem: :unreadable(_, :denied), .. }
 }
+
+test "the marked call's handle may be for a link" {
+  layers.fake_folder("/etc/fleet", [("v2.conf", "tls = on")])
+  file_details.make_symlink("v2.conf", "/etc/fleet/tls.conf")
+  var loader = loader_with_tls()
+  expect loader.load("/etc/fleet/tls.conf").text("tls") == "on"
+}
