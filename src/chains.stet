@@ -5,7 +5,7 @@ import ./files { FileId, Files }
 import ./names { Name }
 import ./origins { Origin, Place, chain_to, includes_in }
 import ./pasting {
-  Snapshot, Finding, Step, as_what, has_read_from, in_file, in_line, in_lines, places,
+  Finding, Snapshot, Step, as_what, has_read_from, in_file, in_line, in_lines, places,
 }
 
 pub type Chain { pub readonly depth_limit: Size, open: List<OpenFile> }
@@ -18,6 +18,8 @@ pub type Chain { pub readonly depth_limit: Size, open: List<OpenFile> }
 
   // The includes that a file remembers are the lines at which the files above it have stopped.
   claim every depth, file in @open { includes_in(file.included_by) == places_of(@open[..depth]) }
+
+  // An origin names the file that was read.
   claim every file in @open { file.label == file.name.text() }
 
 type OpenFile {
@@ -76,10 +78,12 @@ pub fn Chain.enter(edit self, edit files: Files, take name: Name) fails Problem 
     }
   }
 
+  // The file adds less work than its include stood for.
   claim if succeeds {
     @work_left() < (old self).work_left() + (old self).include_work()
   }
 
+  // All of its lines are unread, and no other line is added or dropped.
   claim if succeeds {
     every line: Written {
       @has_unread(line) == ((old self).has_unread(line) or was_read(line))
@@ -125,6 +129,7 @@ pub fn Chain.next_line(edit self) -> Line? {
 
   claim if result is some(line) { chain_to(line.origin) == places(@steps()) }
 
+  // Each line uses up as much work as an include could add.
   claim if result is not none { @work_left() + @include_work() <= (old self).work_left() }
 
   // It takes one unread line, and only returns none when there are no more.

@@ -21,6 +21,8 @@ pub fn Setting.items(self) -> List<Item>? {
   var items = List<Item>()
   for at, assignment in @history {
     invariant items.map(item => item.text) == items_after(@history[..at])
+
+    // The origins keep in step with the texts.
     invariant identical(items.map(item => item.origin), origins_after(@history[..at]))
 
     if assignment.change is :set(_) { items.clear() }

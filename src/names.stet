@@ -111,8 +111,6 @@ proof fn split_undoes_join(parts: [[u8]]) {
   require parts.size > 0, every part in parts { not part.has('/') }
   claim parts.join("/").parts('/') == parts
 
-  last = parts[parts.size - 1]
-  parts_join(parts[..parts.size - 1].join("/"), '/', last)
   if parts.size > 1 { split_undoes_join(parts[..parts.size - 1]) }
 }
 

@@ -55,6 +55,7 @@ pub proof fn clashes_agree(assignments: [Assignment]) {
     extends_text(as_findings(assignments), at)
       == merging.extends_text(assignments[..at], assignments[at])
   } by {
+    // The findings before this one are those of the assignments before it.
     prove as_findings(assignments)[..at] == as_findings(assignments[..at])
     lines_agree(assignments[at].key, assignments[..at])
   }
