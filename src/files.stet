@@ -150,5 +150,5 @@ spec fn Files.leads_to(self, name: Name, handle: grants.Readable, below: Str) ->
 }
 
 spec fn is_id_of(id: FileId, stat: io.Stat) -> Bool {
-  stat.kind == :file and id.device == stat.device and id.inode == stat.inode
+  stat.kind == :file and id == FileId { device: stat.device, inode: stat.inode }
 }

@@ -66,6 +66,7 @@ Name is Shown {
     }
 
     claim if not @is_absolute and @climbs > 0 { result.starts_with("../") }
+    claim if @is_absolute { result.starts_with("/") }
 
     proof repeat_starts_with("../", @climbs)
     proof if not @parts.is_empty() { split_undoes_join(@parts) }
