@@ -96,20 +96,40 @@ test "the host's port wins" with layers {
 
 ## What's proved, and what's tested
 **Proved:**
-- Given the assignments in the order in which they were read, each key's value and origin come from
-  the last one to that key, and its history has them all, in order. An extended list is the last list
-  that was set, and then all that was added. Merging fails only if a text is extended, and always then.
-- No file deeper than the depth limit is read, and no value comes from one.
-- An include of a file that's still being read fails as a cycle, with each include of the loop. A file
-  that isn't, and is within the limit, is read. Telling that two names are one file is only tested.
-- Every file is read through the root's handle, or through the handle that the marked call gave for
-  that name. Nothing but the marked call adds such a handle.
+- **A load gives what the files' lines call for.** Take the top file's lines, with each included file
+  pasted in the place of its include. Each key's history is then all the lines that name it, in order,
+  each with its file, its number and the includes that led to it. Its value and origin come from the
+  last of them. An extended list is the last list that was set, and then all that was added, and each
+  item has the origin of the line that added it.
+- **A load fails exactly if something is at fault:** a file that can't be found or may not be read, a
+  cycle, an include that's too deep, a malformed line, or failing those, a line that extends a text.
+  The error is about the first one, and has the chain of includes that led to it.
+- Those two hold unless a name gets two different answers from the disk during one load, as when a
+  file is rewritten between two includes of it. Even then, what goes to the merge has every line that
+  was read and sets or extends a key, and blames no value on a line that didn't say it.
+- **Cycles.** An include of a file that's still being read fails as a cycle, with each include of the
+  loop. Two names count as one file exactly if the disk gives them the same device and inode.
+- **Depth.** No file deeper than the depth limit is read, and no value comes from one.
+- **The root.** A name is read through the handle that the latest marked call gave for it, if any.
+  Nothing but the marked call adds such a handle. Any other name is refused if it's absolute or its `..`
+  segments climb out of the root. If not, the root's handle is asked for that very path, with its `.`
+  and `..` segments resolved.
+- **Includes can't go on forever,** since the depth limit bounds the number of lines that a load takes.
+  That bound is astronomical, and is no limit on time or memory (see NOTES.md). Parsing, resolving a
+  path and merging end too. That finding and reading one file ends is only tested.
+- **The getters** return the key's value if it has their type. Otherwise they fail, with the chain that
+  led to the key's last line if it's set.
+
+The proofs stop at the parser and at the disk. They take a line to mean whatever the parser says, and
+all that's proved of the parser is that it ends. They take the disk's answers as given, and assume the
+claims of Stet's standard library. They're about calls that don't panic, as on running out of memory.
 
 **Checked at run time:** the root's handle, from Stet's standard library, refuses a `..` or a link that
 leaves the root, on every read. The tests try such paths and links on a fake disk and a real one, and
 on the fake one they also swap links in during a load.
 
-**Only tested:** parsing and line numbers, resolving paths, the order in which includes are followed,
-the chain in each error, the getters and `explain`, and that build rules can forbid the marked call.
-Whole loads are compared with a plain model on generated folders. The largest inputs tried are a file
-of a million lines, and includes 20,000 deep.
+**Only tested:** what each line means, which problem is reported for a file that can't be read, how a
+name outside the root is spelled, the order of `keys()`, the wording of errors and of `explain`, that
+an error holds no value, and that build rules can forbid the marked call. Whole loads are compared with
+a plain model on generated folders, which have links, marked calls, empty values and malformed lines.
+The largest inputs tried are a file of a million lines, and includes 20,000 deep.
