@@ -16,6 +16,11 @@ pub type Chain { pub readonly depth_limit: Size, open: List<OpenFile> }
     every j in 0..i { @open[i].id != @open[j].id }
   }
 
+  // Nor is a name, whatever happens on the disk meanwhile.
+  claim every i in 0..@open.size {
+    every j in 0..i { @open[i].name != @open[j].name }
+  }
+
   // The includes that a file remembers are the lines at which the files above it have stopped.
   claim every depth, file in @open { includes_in(file.included_by) == places_of(@open[..depth]) }
 

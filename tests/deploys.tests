@@ -46,3 +46,32 @@ test "a file that includes itself is a cycle, even if it's replaced once it has 
   chain: List<Place> = [Place { file: "a.conf", line: 2 }]
   expect load_during(deploy) fails layers.Error { problem: :cycle(chain), chain }
 }
+
+const names: List<Text> = ["a.conf", "b.conf", "c.conf"]
+
+type FileIndex = Int where 0 <= it <= 2
+type Call = Int where 0 <= it <= 8
+
+// The files that a file includes, and when it's replaced, if ever.
+data File { includes: List<FileIndex>, replaced_at: Call? } where includes.size <= 2
+
+fn outcome(take deploy: Deploy, depth_limit: Size) -> Text {
+  load_during(deploy, depth_limit).explain("seen") catch error { "{error}" }
+}
+
+test "a deploy that changes no line changes no load" (files: [File; 3]) {
+  var replacements = List<Replacement>()
+  for index, file in files {
+    name = names[index]
+    includes = file.includes.map(other => "include {names[other]}").join("\n")
+    for folder in ["config", "new"] {
+      layers.fake_folder(folder, [(name, "seen += [{name}]\n{includes}")])
+    }
+
+    if file.replaced_at is some(at) { replacements.push(Replacement { name, at }) }
+  }
+
+  depth_limit = each(0..=3)
+  undisturbed = outcome(Deploy { replacements: [] }, depth_limit)
+  expect outcome(Deploy { replacements }, depth_limit) == undisturbed
+}
