@@ -53,10 +53,8 @@ pub fn Chain.enter(edit self, edit files: Files, take name: Name) fails Problem 
 
   // A cycle is reported exactly if the file is already open, and runs from there to this include.
   claim every Files.identify returned id {
-    every start, file in old @open {
-      if file.id == id {
-        fails :cycle(includes) and includes == places_of((old @open)[start..])
-      }
+    if (old @open).find_where(file => file.name == old name or file.id == id) is some(start) {
+      fails :cycle(includes) and includes == places_of((old @open)[start..])
     }
   }
 
@@ -66,19 +64,19 @@ pub fn Chain.enter(edit self, edit files: Files, take name: Name) fails Problem 
 
   // Any other file is read, unless it's too deep.
   claim after Files.identify returned id {
-    if (every file in old @open { file.id != id }) {
+    if (every file in old @open { file.name != old name and file.id != id }) {
       if old @open.size <= old @depth_limit { Files.read called } else { fails :too_deep(_, _) }
     }
   }
 
   // What's found in the file comes before all that was still to come.
   claim every disk: Snapshot {
-    if has_read_from(disk) {
+    if has_read_from(disk) and (old self).is_on(disk) {
       found = in_file(disk, old name, (old self).steps(), old @depth_limit)
       if fails problem {
         found == [Finding { what: as_what(problem), chain: places((old self).steps()) }]
       } else {
-        @to_come(disk) == found + (old self).to_come(disk)
+        @to_come(disk) == found + (old self).to_come(disk) and @is_on(disk)
       }
     }
   }
@@ -98,8 +96,9 @@ pub fn Chain.enter(edit self, edit files: Files, take name: Name) fails Problem 
   label = "{name}"
   id = files.identify(name)
 
-  // A cycle that closes just past the limit is still a cycle, and a higher limit wouldn't help.
-  if @open.find_where(file => file.id == id) is some(start) {
+  // A cycle that closes just past the limit is still a cycle, and a higher limit wouldn't help. The
+  // name counts too, since a file that has been replaced has a new id.
+  if @open.find_where(file => file.name == name or file.id == id) is some(start) {
     fail :cycle(@open[start..].map(file => file.origin().place()))
   }
 
@@ -120,6 +119,11 @@ pub fn Chain.next_line(edit self) -> Line? {
   claim @open.size <= old @open.size and ids_of(@open) == ids_of((old @open)[..@open.size])
   claim if result is some(line) {
     includes_in(line.origin.included_by) + [line.origin.place()] == places_of(@open)
+  }
+
+  // No open file is taken for another.
+  claim every disk: Snapshot {
+    if (old self).is_on(disk) { @is_on(disk) }
   }
 
   // No line is skipped or repeated.
@@ -170,6 +174,11 @@ spec fn places_of(open: [OpenFile]) -> [Place] {
 }
 
 spec fn ids_of(open: [OpenFile]) -> [FileId] { open.map(file => file.id) }
+
+// Each open file is the one that its name has on this disk.
+pub spec fn Chain.is_on(self, disk: Snapshot) -> Bool {
+  every file in @open { disk.id_of(file.name) == :found(file.id) }
+}
 
 // The line at which each open file has stopped.
 pub spec fn Chain.steps(self) -> [Step] { steps_of(@open) }

@@ -69,7 +69,8 @@ pub fn expand(edit files: Files, top: Name, depth_limit: Size) -> List<Assignmen
     invariant chain.depth_limit == depth_limit
     invariant every disk: Snapshot {
       if has_read_from(disk) {
-        as_findings(assignments) + chain.to_come(disk) == in_file(disk, top, [], depth_limit)
+        chain.is_on(disk)
+          and as_findings(assignments) + chain.to_come(disk) == in_file(disk, top, [], depth_limit)
       }
     }
 

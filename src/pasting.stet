@@ -14,7 +14,7 @@ pub spec data Snapshot { ids: SpecMap<Name, Lookup>, texts: SpecMap<Name, Readin
 pub type Lookup = found(FileId) | refused(Problem)
 pub type Reading = found(Text) | refused(Problem)
 
-spec fn Snapshot.id_of(self, name: Name) -> Lookup {
+pub spec fn Snapshot.id_of(self, name: Name) -> Lookup {
   @ids.get(name) else :refused(:unreadable(name.text(), :missing))
 }
 
