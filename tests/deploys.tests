@@ -1,6 +1,6 @@
 // Loads a config while a deploy replaces its files, each by renaming a new file over it.
 import layers { Place }
-import system { At }
+import system { At, Stat }
 import ./helpers { new_loader }
 
 with layers
@@ -8,14 +8,25 @@ with layers
 // A file in new/ takes the place of its namesake in the root, after the load has made `at` calls.
 data Replacement { name: Text, at: Int }
 
-type Deploy { replacements: List<Replacement>, calls: Int = 0 }
+// The fake disk never repeats an inode number. Real ones, such as ext4, give a new file the number
+// of one that has just gone, and `reuses_inodes` does that here.
+type Deploy {
+  replacements: List<Replacement>,
+  reuses_inodes: Bool = false,
+  calls: Int = 0,
+  freed: List<Int> = [],
+  reused: Map<Int, Int> = Map(),  // the number that's shown in place of the fake disk's
+}
 
 Deploy is Fs {
   forward begin, write, list, list_with_stat, prefetch, mkdir, mkdir_above, rename, remove
 
   fn stat_path(edit self, at: At) -> Fs.stat_path {
     @advance()
-    Fs.stat_path(at)
+    match Fs.stat_path(at) {
+      :ok(stat) => :ok(Stat { ..stat, inode: @shown(stat.inode) })
+      :failed(reason) => :failed(reason)
+    }
   }
 
   fn read(edit self, at: At, max_bytes: Int) -> Fs.read {
@@ -25,11 +36,24 @@ Deploy is Fs {
 }
 
 fn Deploy.advance(edit self) {
-  for replacement in @replacements.filter(each => each.at == @calls) {
-    expect Fs.rename(:path("new/{replacement.name}"), :path("config/{replacement.name}")) == :done
+  for replacement in @replacements.filter(each => each.at == @calls) { @replace(replacement.name) }
+  @calls += 1
+}
+
+fn Deploy.replace(edit self, name: Str) {
+  if @reuses_inodes {
+    if @freed.pop() is some(inode) { @reused[inode_of("new/{name}")] = inode }
+    @freed.push(@shown(inode_of("config/{name}")))
   }
 
-  @calls += 1
+  expect Fs.rename(:path("new/{name}"), :path("config/{name}")) == :done
+}
+
+fn Deploy.shown(self, inode: Int) -> Int { @reused.get(inode) else inode }
+
+fn inode_of(path: Path) -> Int {
+  :ok(stat) = Fs.stat_path(:path(path)) else panic("the test wrote it")
+  stat.inode
 }
 
 fn load_during(take deploy: Deploy, depth_limit: Size = 16) -> layers.Config {
@@ -45,6 +69,19 @@ test "a file that includes itself is a cycle, even if it's replaced once it has 
   deploy = Deploy { replacements: [Replacement { name: "a.conf", at: 2 }] }
   chain: List<Place> = [Place { file: "a.conf", line: 2 }]
   expect load_during(deploy) fails layers.Error { problem: :cycle(chain), chain }
+}
+
+test "a file that's given the inode of one that was replaced isn't a cycle" {
+  for folder in ["config", "new"] {
+    layers.fake_folder(folder, [("a.conf", "include b.conf"), ("b.conf", "port = 80")])
+  }
+
+  deploy = Deploy {
+    replacements: [Replacement { name: "a.conf", at: 2 }, Replacement { name: "b.conf", at: 2 }],
+    reuses_inodes: true,
+  }
+
+  expect load_during(deploy).int("port") == 80
 }
 
 const names: List<Text> = ["a.conf", "b.conf", "c.conf"]
