@@ -58,6 +58,15 @@ pub fn Chain.enter(edit self, edit files: Files, take name: Name) fails Problem 
     }
   }
 
+  // No cycle is made up. It starts at this very name, or at one that this call saw lead to the same
+  // file. What a name led to during an earlier call is no evidence.
+  claim if fails :cycle(includes) {
+    any start, file in old @open {
+      includes == places_of((old @open)[start..])
+        and (file.name == old name or are_one_file(file.name, old name))
+    }
+  }
+
   claim every Files.identify returned id {
     if succeeds { ids_of(@open) == ids_of(old @open) + [id] }
   }
@@ -171,6 +180,12 @@ pub fn Chain.next_line(edit self) -> Line? {
 
 spec fn places_of(open: [OpenFile]) -> [Place] {
   open.map(file => Place { file: file.label, line: file.lines_read })
+}
+
+spec fn are_one_file(name: Name, other: Name) -> Bool {
+  any Files.identify(_, looked_up) returned id {
+    looked_up == name and Files.identify(_, other) returned id
+  }
 }
 
 spec fn ids_of(open: [OpenFile]) -> [FileId] { open.map(file => file.id) }

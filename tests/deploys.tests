@@ -110,5 +110,6 @@ test "a deploy that changes no line changes no load" (files: [File; 3]) {
 
   depth_limit = each(0..=3)
   undisturbed = outcome(Deploy { replacements: [] }, depth_limit)
-  expect outcome(Deploy { replacements }, depth_limit) == undisturbed
+  deploy = Deploy { replacements, reuses_inodes: each(false, true) }
+  expect outcome(deploy, depth_limit) == undisturbed
 }
