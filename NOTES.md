@@ -24,6 +24,9 @@
 - An absolute path, or one that climbs out of the root, counts as outside even if it ends in the root.
 - A hard link in the root counts as a file in the root.
 - Two names are one file if the disk says so, as for a link, a hard link or a difference of case.
+- A load isn't a snapshot, so during a deploy it may read some old files and some new. If a file is
+  replaced while it's being read, an include of that name is still a cycle. By another name, such as a
+  link, the new version counts as another file.
 - A loop is a cycle if all its files are within the depth limit. A longer one is reported as too deep.
 - The top file is confined like any include.
 - The marked call allows one name. A file that's allowed can't include its neighbors, unless they're

@@ -108,7 +108,9 @@ test "the host's port wins" with layers {
   file is rewritten between two includes of it. Even then, what goes to the merge has every line that
   was read and sets or extends a key, and blames no value on a line that didn't say it.
 - **Cycles.** An include of a file that's still being read fails as a cycle, with each include of the
-  loop. Two names count as one file exactly if the disk gives them the same device and inode.
+  loop, unless looking the file up fails. That holds for the same name whatever happens on the disk.
+  Two names count as one file exactly if the disk gives them the same device and inode, and the first name
+  still has them when the second is included. No other cycle is reported.
 - **Depth.** No file deeper than the depth limit is read, and no value comes from one.
 - **The root.** A name is read through the handle that the latest marked call gave for it, if any.
   Nothing but the marked call adds such a handle. Any other name is refused if it's absolute or its `..`
@@ -132,4 +134,5 @@ on the fake one they also swap links in during a load.
 name outside the root is spelled, the order of `keys()`, the wording of errors and of `explain`, that
 an error holds no value, and that build rules can forbid the marked call. Whole loads are compared with
 a plain model on generated folders, which have links, marked calls, empty values and malformed lines.
+Others are loaded while a deploy replaces their files, on a disk that reuses inode numbers.
 The largest inputs tried are a file of a million lines, and includes 20,000 deep.

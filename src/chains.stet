@@ -11,12 +11,7 @@ import ./pasting {
 pub type Chain { pub readonly depth_limit: Size, open: List<OpenFile> }
   claim @open.size <= @depth_limit + 1
 
-  // No file is ever read from inside itself.
-  claim every i in 0..@open.size {
-    every j in 0..i { @open[i].id != @open[j].id }
-  }
-
-  // Nor is a name, whatever happens on the disk meanwhile.
+  // No name is ever read from inside itself, whatever happens on the disk meanwhile.
   claim every i in 0..@open.size {
     every j in 0..i { @open[i].name != @open[j].name }
   }
@@ -41,6 +36,15 @@ fn OpenFile.origin(self) -> Origin {
   Origin { file: @label, line: @lines_read, included_by: @included_by }
 }
 
+// Says whether this is the file `name`, which was just found to have `id`. Our own id may be out of
+// date: a file that's replaced gets a new one, and the disk may give its old one to another file.
+fn OpenFile.is_same(self, edit files: Files, name: Name, id: FileId) -> Bool fails Problem {
+  if @name == name { return true }
+  if @id != id { return false }
+  id_now = files.identify(@name) catch :unreadable(_, :missing) { return false }
+  id_now == id
+}
+
 pub data Line { text: Text, file: Name, origin: Origin }
 
 pub fn Chain.new(depth_limit: Size) -> Chain { Chain { depth_limit, open: [] } }
@@ -51,10 +55,10 @@ pub fn Chain.enter(edit self, edit files: Files, take name: Name) fails Problem 
   claim @depth_limit == old @depth_limit
   claim before Files.read { old @open.size <= old @depth_limit }
 
-  // A cycle is reported exactly if the file is already open, and runs from there to this include.
-  claim every Files.identify returned id {
-    if (old @open).find_where(file => file.name == old name or file.id == id) is some(start) {
-      fails :cycle(includes) and includes == places_of((old @open)[start..])
+  // A file that's already open is a cycle, by any name, unless it has gone from its own since then.
+  claim every file in old @open {
+    if file.name == old name or (was_seen(old name, file.id) and not has_gone(file)) {
+      fails :cycle(_) or (fails problem and Files.identify failed problem)
     }
   }
 
@@ -63,20 +67,19 @@ pub fn Chain.enter(edit self, edit files: Files, take name: Name) fails Problem 
   claim if fails :cycle(includes) {
     any start, file in old @open {
       includes == places_of((old @open)[start..])
-        and (file.name == old name or are_one_file(file.name, old name))
+        and (file.name == old name
+          or (was_seen(file.name, file.id) and was_seen(old name, file.id)))
     }
   }
 
-  claim every Files.identify returned id {
-    if succeeds { ids_of(@open) == ids_of(old @open) + [id] }
+  claim every Files.identify(_, looked_up) returned id {
+    if succeeds and looked_up == old name { ids_of(@open) == ids_of(old @open) + [id] }
   }
 
   // Any other file is read, unless it's too deep.
-  claim after Files.identify returned id {
-    if (every file in old @open { file.name != old name and file.id != id }) {
-      if old @open.size <= old @depth_limit { Files.read called } else { fails :too_deep(_, _) }
-    }
-  }
+  claim fails :cycle(_)
+    or (fails problem and Files.identify failed problem)
+    or if old @open.size <= old @depth_limit { Files.read called } else { fails :too_deep(_, _) }
 
   // What's found in the file comes before all that was still to come.
   claim every disk: Snapshot {
@@ -105,10 +108,16 @@ pub fn Chain.enter(edit self, edit files: Files, take name: Name) fails Problem 
   label = "{name}"
   id = files.identify(name)
 
-  // A cycle that closes just past the limit is still a cycle, and a higher limit wouldn't help. The
-  // name counts too, since a file that has been replaced has a new id.
-  if @open.find_where(file => file.name == name or file.id == id) is some(start) {
-    fail :cycle(@open[start..].map(file => file.origin().place()))
+  // A cycle that closes just past the limit is still a cycle, and a higher limit wouldn't help.
+  for start, file in @open {
+    invariant every Files.identify(_, looked_up) returned seen { looked_up != name or seen == id }
+    invariant every at in 0..start {
+      @open[at].name != name and (@open[at].id != id or has_gone(@open[at]))
+    }
+
+    if file.is_same(edit files, name, id) {
+      fail :cycle(@open[start..].map(each => each.origin().place()))
+    }
   }
 
   if @open.size > @depth_limit { fail :too_deep(label, @depth_limit) }
@@ -182,10 +191,12 @@ spec fn places_of(open: [OpenFile]) -> [Place] {
   open.map(file => Place { file: file.label, line: file.lines_read })
 }
 
-spec fn are_one_file(name: Name, other: Name) -> Bool {
-  any Files.identify(_, looked_up) returned id {
-    looked_up == name and Files.identify(_, other) returned id
-  }
+spec fn was_seen(name: Name, id: FileId) -> Bool { Files.identify(_, name) returned id }
+
+// The file's name was seen to lead to another file, or to none.
+spec fn has_gone(file: OpenFile) -> Bool {
+  Files.identify(_, file.name) failed :unreadable(_, :missing)
+    or any Files.identify(_, name) returned id { name == file.name and id != file.id }
 }
 
 spec fn ids_of(open: [OpenFile]) -> [FileId] { open.map(file => file.id) }

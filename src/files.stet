@@ -33,7 +33,8 @@ pub fn Files.add_outside(edit self, take name: Name, take file: grants.Readable)
   _ = @outside.put(name, file)
 }
 
-// Two names for one file have the same id, whether they differ by a link or by case.
+// Two names for one file have the same id, whether they differ by a link or by case. Once the file
+// is removed or replaced, its id may be given to another.
 pub data FileId { device: Int, inode: Int }
 
 // Finds a file without reading it.

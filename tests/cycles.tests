@@ -63,10 +63,11 @@ test "two files with one inode number are a cycle only if they're on the same di
   stat = io.stat("config/a.conf") else panic("it was just written")
   (device, is_cycle) = each((7, true), (8, false))
 
-  // The fake disk never repeats an inode number, so the two lookups are scripted.
+  // The fake disk never repeats an inode number, so the lookups are scripted.
   Fs.stat_path.answer_next(:ok(io.Stat { ..stat, device: 7, inode: 2 }))
   Fs.stat_path.answer_next(:ok(io.Stat { ..stat, device, inode: 2 }))
   if is_cycle {
+    Fs.stat_path.answer_next(:ok(io.Stat { ..stat, device: 7, inode: 2 }))  // a.conf again
     expect load_error("a.conf").problem == :cycle([Place { file: "a.conf", line: 1 }])
   } else {
     expect load("a.conf").int("port") == 80

@@ -1,7 +1,8 @@
 // Loads a config while a deploy replaces its files, each by renaming a new file over it.
+import io
 import layers { Place }
 import system { At, Stat }
-import ./helpers { new_loader }
+import ./helpers { load, load_error, new_loader }
 
 with layers
 
@@ -82,6 +83,22 @@ test "a file that's given the inode of one that was replaced isn't a cycle" {
   }
 
   expect load_during(deploy).int("port") == 80
+}
+
+test "nor is one that's given the inode of a file that was removed, but a failed lookup is reported" {
+  layers.fake_folder("config", [("a.conf", "include b.conf"), ("b.conf", "port = 80")])
+  stat = io.stat("config/a.conf") else panic("it was just written")
+  is_removed = each(true, false)
+
+  // These answer for a.conf, for b.conf, and then for a.conf again.
+  Fs.stat_path.answer_next(:ok(stat))
+  Fs.stat_path.answer_next(:ok(stat))
+  Fs.stat_path.answer_next(:failed(if is_removed { :missing } else { :other }))
+  if is_removed {
+    expect load("a.conf").int("port") == 80
+  } else {
+    expect load_error("a.conf").problem == :unreadable("a.conf", :other)
+  }
 }
 
 const names: List<Text> = ["a.conf", "b.conf", "c.conf"]
