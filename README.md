@@ -120,7 +120,7 @@ test "the host's port wins" with layers {
   That bound is astronomical, and is no limit on time or memory (see NOTES.md). Parsing, resolving a
   path and merging end too. That finding and reading one file ends is only tested.
 - **The getters** return the key's value if it has their type. Otherwise they fail, with the chain that
-  led to the key's last line if it's set.
+  led to the key's last line if it's set. `keys()` lists every key that's set, and no other.
 
 The proofs stop at the parser and at the disk. They take a line to mean whatever the parser says, and
 all that's proved of the parser is that it ends. They take the disk's answers as given, and assume the

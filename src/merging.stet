@@ -29,7 +29,11 @@ pub type Config { settings: Map<Text, Setting> }
 pub fn Config.get(self, key: Str) -> read Setting? { @settings.get(key) }
 
 // Returns the keys in the order in which they were first set.
-pub fn Config.keys(self) -> List<Text> { @settings.keys() }
+pub fn Config.keys(self) -> List<Text> {
+  claim every key: Text { result.has(key) == (@get(key) is not none) }
+
+  @settings.keys()
+}
 
 pub fn merge(assignments: [Assignment]) -> Config fails Error {
   claim terminates
