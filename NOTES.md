@@ -4,8 +4,18 @@
 - **Which file format?** SPEC.md names none, so the package has a small one of its own, with one
   statement on each line. That gives every value exactly one line to remember.
 - **Should a fragment that's included twice count twice?** It does here, since includes are followed
-  in order: it sets its keys again, and extends its lists again. So a few files that each include
-  the next many times can take very long to load, and SPEC.md gives no limit but the depth.
+  in order: it sets its keys again, and extends its lists again. So if a host includes an environment
+  and then a role, and both include the base, the base undoes the environment's overrides. The
+  alternative is to skip a file that this load has already read.
+- **Should a load have a limit on its size?** SPEC.md gives none but the depth, so there is none. 14
+  files that each include the next three times take 6 s and 600 MB, and each further file triples
+  that. So anyone who can write to the root can exhaust the program's memory. The alternative is a
+  limit on lines that the caller can set. Skipping repeats, as above, would stop that growth too.
+- **Should an include start where a linked file really is?** It starts where the link is, and `..` is
+  resolved first. So if `current` is a link to `rel/v2`, then `include ../a.conf` in current/app.conf
+  reads the root's a.conf, where a shell would read rel/a.conf. Both are in the root. The root's handle
+  can't say where a link leads, so the alternative is to refuse a `..` that leaves a linked folder,
+  which would also refuse it in a subfolder of a mounted Kubernetes ConfigMap.
 - **What is the depth limit?** SPEC.md doesn't state a number. The caller does, and it's 16 otherwise.
 
 ## Rules that must always hold
@@ -21,7 +31,8 @@
 ## Other rules
 - A path is resolved by its text before any link is followed. So `link/../a.conf` is the a.conf beside
   the link, and a file that's reached by a link has the link's name and includes from the link's folder.
-- An absolute path, or one that climbs out of the root, counts as outside even if it ends in the root.
+- An absolute path, or a path or link that climbs out of the root, counts as outside even if it ends in
+  the root.
 - A hard link in the root counts as a file in the root.
 - Two names are one file if the disk says so, as for a link, a hard link or a difference of case.
 - A load isn't a snapshot, so during a deploy it may read some old files and some new. If a file is
@@ -31,7 +42,8 @@
 - The top file is confined like any include.
 - The marked call allows one name. A file that's allowed can't include its neighbors, unless they're
   allowed too. If the name is in the root, as a link that leads out is, the marked file is read for it.
-- Only ordinary files are read. A missing file, a folder or a pipe is an error.
+- Only ordinary files are read. A missing file, a folder or a pipe is an error. But if a file that the
+  marked call allowed is swapped for a pipe just as it's read, the load waits on that pipe.
 - Loading stops at the first error. Extending a text is only reported once all files have been read.
 - A key may be set twice in one file, and a later layer may turn a text into a list or back.
 - Keys are case-sensitive and flat, so `log` and `log.level` are unrelated. No key is named `include`.

@@ -128,7 +128,9 @@ claims of Stet's standard library. They're about calls that don't panic, as on r
 
 **Checked at run time:** the root's handle, from Stet's standard library, refuses a `..` or a link that
 leaves the root, on every read. The tests try such paths and links on a fake disk and a real one, and
-on the fake one they also swap links in during a load.
+on the fake one they also swap links in during a load. That's for a root from `grants.readable`. One
+from `grants.readable_files` checks for links before it opens a file, so Stet doesn't promise that it
+stops a link that's swapped in between.
 
 **Only tested:** what each line means, which problem is reported for a file that can't be read, how a
 name outside the root is spelled, the order of `keys()`, the wording of errors and of `explain`, that
