@@ -1,0 +1,25 @@
+// A list line with its sign in the wrong place mustn't load as something else.
+import layers { Place }
+import ./helpers { load, load_error }
+
+with layers
+
+test "a mistyped list line is malformed" {
+  line = each("admins-= [bo]", "admins- = x", "admins =+ [cy]", "admins =- [bo]", "admins = +[cy]")
+  layers.fake_folder("config", [("top.conf", "admins = [ann, bo]\n{line}\n")])
+  error = load_error("top.conf")
+  expect error.problem is :malformed(_) and error.chain == [Place { file: "top.conf", line: 2 }]
+}
+
+test "a sign is fine in a number, inside a key, in quotes and in a list" {
+  (line, key, value) = each(
+    ("offset=-5", "offset", layers.Value.text("-5")),
+    ("phone = +15550100", "phone", :text("+15550100")),
+    ("log-level = info", "log-level", :text("info")),
+    (`note = "+ [cy]"`, "note", :text("+ [cy]")),
+    ("flags = [-v, +x]", "flags", :list(["-v", "+x"])),
+  )
+
+  layers.fake_folder("config", [("top.conf", "{line}\n")])
+  expect load("top.conf").get(key)?.value == value
+}
