@@ -23,3 +23,19 @@ test "a sign is fine in a number, inside a key, in quotes and in a list" {
   layers.fake_folder("config", [("top.conf", "{line}\n")])
   expect load("top.conf").get(key)?.value == value
 }
+
+// An operator who writes a sign beside the = means to change the list that's there.
+test "however a sign and an = are arranged, a list line adds to its list or is refused" {
+  (first, second) = each(("+", "="), ("-", "="), ("=", "+"), ("=", "-"))
+  gaps = List.filled_by(3, _ => each("", " ", "\t", " \t "))
+  line = "admins{gaps[0]}{first}{gaps[1]}{second}{gaps[2]}[cy]"
+  layers.fake_folder("config", [("top.conf", "admins = [ann, bo]\n{line}\n")])
+
+  if line.contains("+=") {
+    config = load("top.conf")
+    expect config.keys() == ["admins"] and config.list("admins") == ["ann", "bo", "cy"]
+  } else {
+    error = load_error("top.conf")
+    expect error.problem is :malformed(_) and error.chain == [Place { file: "top.conf", line: 2 }]
+  }
+}
