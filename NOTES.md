@@ -1,8 +1,6 @@
 # Notes
 
 ## Open questions
-- **Which file format?** SPEC.md names none, so the package has a small one of its own, with one
-  statement on each line. That gives every value exactly one line to remember.
 - **Should a fragment that's included twice count twice?** It does here, since includes are followed
   in order: it sets its keys again, and extends its lists again. So if a host includes an environment
   and then a role, and both include the base, the base undoes the environment's overrides. The

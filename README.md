@@ -59,9 +59,12 @@ admins += [ann, bo]      # extends the list, or starts it
 ```
 - Files are UTF-8, with one statement on each line. A `#` starts a comment, unless it's in quotes or
   inside a word, as in a URL.
-- A key is made of ASCII letters, digits, `_`, `-` and `.`. A value is a text or a list of texts.
+- A key is made of ASCII letters, digits, `_`, `-` and `.`, and doesn't end in `-`. A value is a text
+  or a list of texts.
 - Quote a text that's empty, starts with `[` or `"`, has blanks at an end, would start a comment, or is
   a list's item with `,` or `]` in it. Inside quotes, the escapes are `\"`, `\\`, `\n` and `\t`.
+- Also quote a value that starts with `+` or `-`, any blanks and then `[`. So the typos `admins =+ [cy]`
+  and `admins-= [bo]` are both malformed lines. To remove an item, set the list again without it.
 - An include's path starts in the folder of the file that has it. It may use `..` and links, as long
   as they stay in the root.
 

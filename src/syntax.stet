@@ -45,9 +45,19 @@ fn parse_statement(edit input: Scanner) -> Statement {
   input.skip_while(blanks)
 
   if key == "include" { return :include(parse_path(edit input)) }
-  if input.eat("=") { return :assign(key, :set(parse_value(edit input))) }
-  if not input.eat("+=") { fail Malformed { message: "expected = or += after the key" } }
-  :list(items) = parse_value(edit input) else fail Malformed { message: "expected a list after +=" }
+  is_set = input.eat("=")
+  if not is_set and not input.eat("+=") {
+    fail Malformed { message: "expected = or += after the key" }
+  }
+
+  // Otherwise `admins-= [bo]` would set another key, and silently leave bo in the list.
+  if key.ends_with("-") {
+    fail Malformed { message: "a key can't end in -, and there is no -=" }
+  }
+
+  value = parse_value(edit input)
+  if is_set { return :assign(key, :set(value)) }
+  :list(items) = value else fail Malformed { message: "expected a list after +=" }
   :assign(key, :extend(items))
 }
 
@@ -60,11 +70,21 @@ fn parse_path(edit input: Scanner) -> Text {
 
 fn parse_value(edit input: Scanner) -> Value {
   input.skip_while(blanks)
+
+  // If this were a text, `admins =+ [cy]` would silently throw the list away.
+  if is_signed_list(input.rest) {
+    fail Malformed { message: "a list can't start with + or -, so write += or use quotes" }
+  }
+
   if input.eat("[") {
     :list(parse_items(edit input))
   } else {
     :text(parse_text(edit input, no_delimiters))
   }
+}
+
+fn is_signed_list(value: Str) -> Bool {
+  value.get(0) is some('+' | '-') and value.get(value.skip(1, blanks)) == '['
 }
 
 // Reads what follows a list's opening bracket.

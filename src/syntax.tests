@@ -17,10 +17,11 @@ test "a comment starts after a tab as it does after a space" {
   expect parse_line("port = 80\t# http") == sets("port", "80")
 }
 
-test "a key has only letters, digits, _, - and ., and keeps its case" {
+test "a key has only letters, digits, _, - and ., doesn't end in -, and keeps its case" {
   character = Char(u8(each(0..128)))
-  key = "{character}a{character}"
-  is_key = character is 'a'..='z' | 'A'..='Z' | '0'..='9' | '_' | '-' | '.'
+  key = "{character}a{character}{each("", "a")}"
+  is_key =
+    character is 'a'..='z' | 'A'..='Z' | '0'..='9' | '_' | '-' | '.' and not key.ends_with("-")
   statement = parse_line("{key} = 1") catch _ { :blank }
   expect (statement == sets(key, "1")) == is_key
 }
@@ -49,6 +50,13 @@ test "a list is set with = and extended with +=" {
   expect parse_line(each("a += [b]", "a+=[b]")) == :assign("a", :extend(["b"]))
 }
 
+test "a sign and a bracket are only refused at the start of a value" {
+  text = each("+", "-", "+-[b]", "- b [c]", "b +[c]", "b-")
+  expect parse_line("a = {text} # [d]") == sets("a", text)
+  expect parse_line("a = [+[b, - [c]") == sets_list("a", ["+[b", "- [c"])
+  expect parse_line("include -[a].conf") == :include("-[a].conf")
+}
+
 test "an include names a path" {
   expect parse_line("include ../a b.conf # shared") == :include("../a b.conf")
   expect parse_line(`include "#1.conf"`) == :include("#1.conf")
@@ -65,6 +73,11 @@ test complaint {
   "[server]"         => "expected a key or an include"
   "port"             => "expected = or += after the key"
   "port: 80"         => "expected = or += after the key"
+  "---"              => "expected = or += after the key"
+  "a-= [b]"          => "a key can't end in -, and there is no -="
+  "a- += [b]"        => "a key can't end in -, and there is no -="
+  "a =+ [b]"         => "a list can't start with + or -, so write += or use quotes"
+  "a = -[b"          => "a list can't start with + or -, so write += or use quotes"
   "port ="           => `expected a value, or "" for an empty one`
   "color = #fff"     => `expected a value, or "" for an empty one`
   "a = [b,, c]"      => `expected a value, or "" for an empty one`
@@ -83,7 +96,9 @@ test complaint {
   "# old\rport = 80" => "the line has a control character"
 }
 
-const alphabet: List<Text> = ["a", "n", "é", " ", "\t", "\n", "\"", "\\", "#", ",", "[", "]", "="]
+const alphabet: List<Text> = [
+  "a", "n", "é", " ", "\t", "\n", "\"", "\\", "#", ",", "[", "]", "=", "+", "-",
+]
 
 fn spell(picks: [u8]) -> Text {
   picks.map(pick => alphabet[Int(pick) % alphabet.size]).join("")
