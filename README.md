@@ -44,6 +44,9 @@ led to it. It never holds a value. As text, it looks like this:
 
     top.conf:1 -> a.conf:2 -> b.conf:1: include cycle: a.conf:2 -> b.conf:1 -> a.conf
 
+In the text of an error, an origin or an explanation, a newline in a file's name is shown as `\n`, and
+a carriage return as `\r`, so a name can't forge a line in a log. The names in their fields are exact.
+
 demo/main.stet is a whole program, which explains any config:
 
     stet build demo/main.stet -o tmp/why

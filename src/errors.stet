@@ -1,6 +1,6 @@
 // The one failure of loading and using a config.
 import system { FsError }
-import ./origins { Origin, Place, describe_chain }
+import ./origins { Origin, Place, describe_chain, describe_file }
 
 // No problem holds a value, since that may be a secret and errors end up in logs.
 pub type Problem =
@@ -25,12 +25,13 @@ pub fn error_at(origin: Origin, take problem: Problem) -> Error {
 Problem is Shown {
   fn text(self) -> Text {
     match self {
-      :outside_root(file) => "{file} is outside the root"
-      :link_refused(file) =>
-        "{file} goes through a link that leaves the root, or to a file that may not be read"
-      :unreadable(file, reason) => "can't read {file}: {reason}"
+      :outside_root(file) => "{describe_file(file)} is outside the root"
+      :link_refused(file) => "{describe_file(file)} goes through a link that leaves the root, "
+        + "or to a file that may not be read"
+      :unreadable(file, reason) => "can't read {describe_file(file)}: {reason}"
       :cycle(includes) => "include cycle: {describe_loop(includes)}"
-      :too_deep(file, limit) => "including {file} would pass the depth limit of {limit}"
+      :too_deep(file, limit) =>
+        "including {describe_file(file)} would pass the depth limit of {limit}"
       :malformed(message) => message
       :extends_text(key, set_at) => "can't extend {key}, since {set_at} didn't set it to a list"
       :not_set(key) => "{key} isn't set"
@@ -41,7 +42,7 @@ Problem is Shown {
 
 fn describe_loop(includes: [Place]) -> Text {
   first = includes.first() else return ""
-  "{describe_chain(includes)} -> {first.file}"
+  "{describe_chain(includes)} -> {describe_file(first.file)}"
 }
 
 Error is Shown {

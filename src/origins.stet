@@ -4,8 +4,11 @@
 pub data Place { file: Text, line: Int }
 
 Place is Shown {
-  fn text(self) -> Text { "{@file}:{@line}" }
+  fn text(self) -> Text { "{describe_file(@file)}:{@line}" }
 }
+
+// All wording of a file's name goes through here, since a line break could forge a line in a log.
+pub fn describe_file(file: Str) -> Text { file.replace("\n", `\n`).replace("\r", `\r`) }
 
 // A line, and the include that led to its file, which is none in the top file. All the lines of a
 // file share that include, so an origin costs the same at any depth.
