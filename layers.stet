@@ -7,7 +7,7 @@ pub module
 
 import grants
 import ./src/errors
-import ./src/files { Files }
+import ./src/files { Files, bytes_read }
 import ./src/includes
 import ./src/merging
 import ./src/names
@@ -28,6 +28,7 @@ pub type Error = errors.Error
 pub type Problem = errors.Problem
 
 pub const default_depth_limit: Size = 16
+pub const default_size_limit: Size = 4_000_000
 
 // Forbidding the marked call leaves no other way to add a file from outside the root.
 claim never uses Files.add_outside except [Loader.allow_outside]
@@ -60,6 +61,14 @@ pub fn Loader.load(edit self, top: Str, depth_limit: Size = default_depth_limit)
     fails Error uses files.read {
   claim never uses files except [Files.identify, Files.read]
   claim before includes.expand(_, _, limit) { limit == depth_limit }
+
+  // No read may return more than what the earlier ones have left of the limit. That goes by what
+  // the disk gave, so it holds however often a file is included, and even if one grows meanwhile.
+  claim before grants.Readable.read_text(_, _, max_bytes) {
+    bytes_read() + max_bytes <= default_size_limit
+  }
+
+  claim bytes_read() <= default_size_limit
 
   // The config, or else the error, is the one that the lines of the files call for.
   claim every disk: Snapshot {

@@ -153,3 +153,8 @@ spec fn Files.leads_to(self, name: Name, handle: grants.Readable, below: Str) ->
 spec fn is_id_of(id: FileId, stat: io.Stat) -> Bool {
   stat.kind == :file and id == FileId { device: stat.device, inode: stat.inode }
 }
+
+// All that the disk has handed over so far.
+pub spec fn bytes_read() -> Int {
+  grants.Readable.read_text.calls.sum(call => call.result?.size else 0)
+}
