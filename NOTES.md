@@ -5,10 +5,6 @@
   in order: it sets its keys again, and extends its lists again. So if a host includes an environment
   and then a role, and both include the base, the base undoes the environment's overrides. The
   alternative is to skip a file that this load has already read.
-- **Should a load have a limit on its size?** SPEC.md gives none but the depth, so there is none. 14
-  files that each include the next three times take 6 s and 600 MB, and each further file triples
-  that. So anyone who can write to the root can exhaust the program's memory. The alternative is a
-  limit on lines that the caller can set. Skipping repeats, as above, would stop that growth too.
 - **Should an include start where a linked file really is?** It starts where the link is, and `..` is
   resolved first. So if `current` is a link to `rel/v2`, then `include ../a.conf` in current/app.conf
   reads the root's a.conf, where a shell would read rel/a.conf. Both are in the root. The root's handle
@@ -25,6 +21,8 @@
 5. A later layer replaces my list unless it asks to extend it, and extending loses nothing.
 6. I can see every override of a key, in order.
 7. Every error names the chain of includes that led to it.
+8. No load takes in more bytes than my size limit, however often files are included, and even if one
+   grows meanwhile.
 
 ## Other rules
 - A path is resolved by its text before any link is followed. So `link/../a.conf` is the a.conf beside
@@ -42,6 +40,8 @@
   allowed too. If the name is in the root, as a link that leads out is, the marked file is read for it.
 - Only ordinary files are read. A missing file, a folder or a pipe is an error. But if a file that the
   marked call allowed is swapped for a pipe just as it's read, the load waits on that pipe.
+- A file that would pass the size limit is too large even if it's also malformed or isn't UTF-8. One
+  that's over its handle's own limit, as from `grants.readable_files`, is unreadable and not too large.
 - Loading stops at the first error. Extending a text is only reported once all files have been read.
 - A key may be set twice in one file, and a later layer may turn a text into a list or back.
 - Keys are case-sensitive and flat, so `log` and `log.level` are unrelated. No key is named `include`.

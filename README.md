@@ -33,7 +33,7 @@ With the files in demo/config, that prints:
 
 | Call | What it does |
 |-|-|
-| `loader.load(top, depth_limit: 16)` | Loads a file, named from the root. The top file has depth 0. |
+| `loader.load(top, depth_limit: 16, size_limit: 4_000_000)` | Loads a file, named from the root. The top file has depth 0. |
 | `config.text(key)`, `int`, `bool`, `list` | Returns a value, or fails if it isn't set or has another type. |
 | `config.keys()` | Lists the keys, in the order in which they were first set. |
 | `config.get(key)` | Returns the key's `Setting`, if any: its `value`, `origin()` and `history`. For a list, `items()` has each item's own origin. |
@@ -43,6 +43,12 @@ These fail with a `layers.Error`, which has a `problem` to match on, and the `ch
 led to it. It never holds a value. As text, it looks like this:
 
     top.conf:1 -> a.conf:2 -> b.conf:1: include cycle: a.conf:2 -> b.conf:1 -> a.conf
+
+A load's size is the sum of the bytes of the files that it reads, comments and line ends too. That
+includes the top file and any that the marked call allowed, and a file counts each time that it's
+included. The first file that would take the load past `size_limit` fails it with
+`too_large(file, size_limit)`, and isn't read in full. If that file also can't be found, may not be
+read, closes a cycle or is too deep, that's reported instead.
 
 In the text of an error, an origin or an explanation, a newline in a file's name is shown as `\n`, and
 a carriage return as `\r`, so a name can't forge a line in a log. The names in their fields are exact.

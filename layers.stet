@@ -56,19 +56,22 @@ pub restricted fn Loader.allow_outside(edit self, path: Str, take file: grants.R
 // Loads the file `top`, which is named from the root. Each call reads the files afresh.
 //
 // The top file has depth 0, and a file that it includes has depth 1. No file is read at a depth
-// greater than `depth_limit`.
-pub fn Loader.load(edit self, top: Str, depth_limit: Size = default_depth_limit) -> Config
-    fails Error uses files.read {
+// greater than `depth_limit`. The files may have `size_limit` bytes in all, and one counts each
+// time that it's included.
+pub fn Loader.load(
+  edit self,
+  top: Str,
+  depth_limit: Size = default_depth_limit,
+  size_limit: Size = default_size_limit,
+) -> Config fails Error uses files.read {
   claim never uses files except [Files.identify, Files.read]
   claim before includes.expand(_, _, limit) { limit == depth_limit }
 
   // No read may return more than what the earlier ones have left of the limit. That goes by what
   // the disk gave, so it holds however often a file is included, and even if one grows meanwhile.
-  claim before grants.Readable.read_text(_, _, max_bytes) {
-    bytes_read() + max_bytes <= default_size_limit
-  }
+  claim before grants.Readable.read_text(_, _, max_bytes) { bytes_read() + max_bytes <= size_limit }
 
-  claim bytes_read() <= default_size_limit
+  claim bytes_read() <= size_limit
 
   // The config, or else the error, is the one that the lines of the files call for.
   claim every disk: Snapshot {
@@ -82,7 +85,7 @@ pub fn Loader.load(edit self, top: Str, depth_limit: Size = default_depth_limit)
     }
   }
 
-  assignments = includes.expand(edit @files, names.from_root(top), depth_limit)
+  assignments = includes.expand(edit @files, names.from_root(top), depth_limit, size_limit)
   proof outcomes.clashes_agree(assignments)
   merging.merge(assignments)
 }

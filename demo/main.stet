@@ -10,6 +10,7 @@ data Options {
   top: Text,                                       // the file to load, named from the root
   keys: List<Text>,                                // the keys to explain, or else all of them
   depth_limit: Size = layers.default_depth_limit,  // how deep includes may go
+  size_limit: Size = layers.default_size_limit,    // how many bytes the files may have in all
 }
 
 Options is cli.Cli { root as "ROOT", top as "TOP", keys as "KEY" }
@@ -18,7 +19,7 @@ fn main() -> u8 {
   options = cli.read<Options>("why") catch error { return cli.report(error) }
 
   var loader = layers.Loader.new(grants.readable(options.root.path()))
-  config = loader.load(options.top, options.depth_limit) catch error {
+  config = loader.load(options.top, options.depth_limit, options.size_limit) catch error {
     io.print_error("{error}")
     return 1
   }

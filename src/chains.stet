@@ -8,7 +8,12 @@ import ./pasting {
   Finding, Snapshot, Step, as_what, has_read_from, in_file, in_line, in_lines, places,
 }
 
-pub type Chain { pub readonly depth_limit: Size, open: List<OpenFile> }
+pub type Chain {
+  pub readonly depth_limit: Size,
+  pub readonly size_limit: Size,
+  pub readonly bytes_left: Size,  // what the files that have been read leave of the size limit
+  open: List<OpenFile>,
+}
   claim @open.size <= @depth_limit + 1
 
   // No name is ever read from inside itself, whatever happens on the disk meanwhile.
@@ -47,7 +52,9 @@ fn OpenFile.is_same(self, edit files: Files, name: Name, id: FileId) -> Bool fai
 
 pub data Line { text: Text, file: Name, origin: Origin }
 
-pub fn Chain.new(depth_limit: Size) -> Chain { Chain { depth_limit, open: [] } }
+pub fn Chain.new(depth_limit: Size, size_limit: Size) -> Chain {
+  Chain { depth_limit, size_limit, bytes_left: size_limit, open: [] }
+}
 
 // Opens a file, whose lines then come before the rest of the current file's. The top file has depth
 // 0, so the new file's depth is the number that are open.
@@ -122,7 +129,10 @@ pub fn Chain.enter(edit self, edit files: Files, take name: Name) fails Problem 
 
   if @open.size > @depth_limit { fail :too_deep(label, @depth_limit) }
 
-  lines = files.read(name).lines().map(line => copy line)
+  contents = files.read(name, @bytes_left) else fail :too_large(label, @size_limit)
+  @bytes_left -= contents.size
+
+  lines = contents.lines().map(line => copy line)
   included_by = @open.last().map(parent => Frozen.of(parent.origin()))
   @open.push(OpenFile { id, name, label, lines, lines_read: 0, included_by })
 }
@@ -260,7 +270,7 @@ pub spec fn Line.written(self) -> Written { Written { place: @origin.place(), te
 
 // Says whether some read of the line's file had that text at that line.
 pub spec fn was_read(line: Written) -> Bool {
-  any Files.read(_, name) returned contents {
+  any Files.read(_, name) returned some(contents) {
     name.text() == line.place.file and contents.lines().get(line.place.line - 1) == some(line.text)
   }
 }

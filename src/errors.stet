@@ -9,6 +9,7 @@ pub type Problem =
   | unreadable(file: Text, reason: FsError)
   | cycle(includes: List<Place>)  // Each includes the next one's file, and the last the first's.
   | too_deep(file: Text, depth_limit: Size)
+  | too_large(file: Text, size_limit: Size)
   | malformed(message: Text)
   | extends_text(key: Text, set_at: Place)
   | not_set(key: Text)
@@ -32,6 +33,8 @@ Problem is Shown {
       :cycle(includes) => "include cycle: {describe_loop(includes)}"
       :too_deep(file, limit) =>
         "including {describe_file(file)} would pass the depth limit of {limit}"
+      :too_large(file, limit) =>
+        "reading {describe_file(file)} would pass the size limit of {limit} bytes"
       :malformed(message) => message
       :extends_text(key, set_at) => "can't extend {key}, since {set_at} didn't set it to a list"
       :not_set(key) => "{key} isn't set"

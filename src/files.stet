@@ -1,7 +1,6 @@
 // The only module that touches the disk.
 import grants
 import io
-import system
 import ./errors { Problem }
 import ./names { Name }
 
@@ -96,15 +95,28 @@ fn Files.stat_in_root(edit self, path: Str) -> io.Stat? {
   if stat.kind == :link { @root.open(path).stat() } else { stat }
 }
 
-pub fn Files.read(self, name: Name) -> Text fails Problem {
-  claim never uses files except [grants.Readable.read_text, grants.Readable.stat]
-  claim before grants.Readable.read_text(handle, below) { @leads_to(name, handle, below) }
+// Returns none if the file has more than `max_bytes` bytes.
+pub fn Files.read(self, name: Name, max_bytes: Size) -> Text? fails Problem {
+  claim never uses files except [
+    grants.Readable.read_text,
+    grants.Readable.read_bytes_at,
+    grants.Readable.stat,
+  ]
 
-  claim before grants.Readable.read_text(_, _, max_bytes) { max_bytes == system.no_limit }
+  claim before grants.Readable.read_text(handle, below) { @leads_to(name, handle, below) }
+  claim before grants.Readable.read_text(_, _, asked) { asked == max_bytes }
+  claim before grants.Readable.read_bytes_at(handle, below, _, count) {
+    @leads_to(name, handle, below) and count == 0
+  }
 
   // The result is what was read, and a file that can be read is never refused.
   claim if succeeds {
-    last grants.Readable.read_text returned text and text == result
+    if result is some(contents) {
+      last grants.Readable.read_text returned text and text == contents
+    } else {
+      grants.Readable.read_text failed io.Error { reason: :too_large, .. }
+        and last grants.Readable.read_bytes_at returned _
+    }
   }
 
   claim if @outside.has(name) or name.is_in_root() {
@@ -113,11 +125,21 @@ pub fn Files.read(self, name: Name) -> Text fails Problem {
 
   path = "{name}"
   if @outside.get(name) is some(file) {
-    file.read_text(".") catch e { fail :unreadable(path, e.reason) }
+    read_within(file, ".", max_bytes) catch e { fail :unreadable(path, e.reason) }
   } else if name.is_in_root() {
-    @root.read_text(path) catch e { fail @problem_in_root(path, e) }
+    read_within(@root, path, max_bytes) catch e { fail @problem_in_root(path, e) }
   } else {
     fail :outside_root(path)
+  }
+}
+
+// The read itself is limited, since a size that was looked up beforehand may be out of date.
+fn read_within(handle: grants.Readable, below: Str, max_bytes: Size) -> Text? {
+  handle.read_text(below, max_bytes) catch io.Error { reason: :too_large, .. } {
+    // A handle says the same of a file that's over a limit of its own, and so may not be read at
+    // all. Only then does it also refuse a read of no bytes.
+    _ = handle.read_bytes_at(below, 0, 0)
+    return none
   }
 }
 

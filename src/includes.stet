@@ -8,7 +8,8 @@ import ./origins { includes_in }
 import ./pasting { Snapshot, as_findings, has_read_from, in_file, stops_at }
 import ./syntax
 
-pub fn expand(edit files: Files, top: Name, depth_limit: Size) -> List<Assignment> fails Error {
+pub fn expand(edit files: Files, top: Name, depth_limit: Size, size_limit: Size) -> List<Assignment>
+    fails Error {
   // Every read is held to the caller's limit, and no value comes from below it.
   claim never uses Files.read except [Chain.enter]
   claim before Chain.enter(entered) { entered.depth_limit == depth_limit }
@@ -47,7 +48,7 @@ pub fn expand(edit files: Files, top: Name, depth_limit: Size) -> List<Assignmen
   // limits how long the disk takes over a read.
   claim Chain.next_line.calls.size <= line_work(depth_limit + 1)
 
-  var chain = Chain.new(depth_limit), assignments = List<Assignment>()
+  var chain = Chain.new(depth_limit, size_limit), assignments = List<Assignment>()
   spec var sources: [Written] = []  // the line of each assignment
   chain.enter(edit files, top) catch problem { fail Error { problem, chain: [] } }
 

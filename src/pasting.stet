@@ -27,7 +27,10 @@ spec fn Snapshot.text_of(self, name: Name) -> Reading {
 pub spec fn has_read_from(disk: Snapshot) -> Bool {
   (every Files.identify(_, name) returned id { disk.id_of(name) == :found(id) })
     and (every Files.identify(_, name) failed problem { disk.id_of(name) == :refused(problem) })
-    and (every Files.read(_, name) returned text { disk.text_of(name) == :found(text) })
+    and (every Files.read(_, name, max_bytes) returned contents {
+      disk.text_of(name) is :found(text)
+        and if contents is some(all) { all == text } else { text.size > max_bytes }
+    })
     and (every Files.read(_, name) failed problem { disk.text_of(name) == :refused(problem) })
 }
 

@@ -52,7 +52,7 @@ done
 
 awk 'BEGIN { for (n = 1; n <= 500000; n++) print "key" n " = " n "\nall += [" n "]" }' > config/long.conf
 check 0 'key500000 = 500000
-  long.conf:999999 set it to 500000' long.conf key500000
+  long.conf:999999 set it to 500000' long.conf key500000 --size-limit 20000000
 
 mkdir config/deep
 awk 'BEGIN {

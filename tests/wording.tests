@@ -40,11 +40,12 @@ fn words_about(folder: Str) -> List<Text> {
   var errors = ["gone", "link", "loop", "bad", "clash"].map(file => load_error("{folder}/{file}"))
   errors.push(load_error("../{folder}"))
   _ = loader.load("{folder}/top", depth_limit: 0) catch error { errors.push(error) }
+  _ = loader.load("{folder}/top", size_limit: 25) catch error { errors.push(error) }
 
   config = load("{folder}/top")
   _ = config.list("port") catch error { errors.push(error) }
   origin = config.get("port")?.origin() else panic("it's set")
-  expect errors.size == 8 and origin.file == "{folder}/top"
+  expect errors.size == 9 and origin.file == "{folder}/top"
 
   errors.flat_map(error => ["{error}", "{error.problem}"])
     + ["{origin}", "{origin.place()}", config.explain("port")]
