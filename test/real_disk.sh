@@ -54,6 +54,21 @@ awk 'BEGIN { for (n = 1; n <= 500000; n++) print "key" n " = " n "\nall += [" n 
 check 0 'key500000 = 500000
   long.conf:999999 set it to 500000' long.conf key500000 --size-limit 20000000
 
+# Apart from its length, this file takes no room on the disk.
+dd if=/dev/null of=config/stray bs=1000000 seek=1500 2> /dev/null
+echo 'include stray' > config/a.conf
+check 1 'a.conf:1: reading stray would pass the size limit of 4000000 bytes' a.conf
+
+# With no size limit, f17.conf would be read 43 million times.
+for n in $(seq 16); do
+  printf 'include f%d.conf\n' $((n + 1)) $((n + 1)) $((n + 1)) > config/f$n.conf
+done
+echo 'port = 80' > config/f17.conf
+check 1 "f1.conf:1 -> f2.conf:1 -> f3.conf:1 -> f4.conf:1 -> f5.conf:1 -> f6.conf:2 -> \
+f7.conf:3 -> f8.conf:3 -> f9.conf:1 -> f10.conf:2 -> f11.conf:2 -> f12.conf:2 -> \
+f13.conf:3 -> f14.conf:3 -> f15.conf:2: \
+reading f16.conf would pass the size limit of 4000000 bytes" f1.conf
+
 mkdir config/deep
 awk 'BEGIN {
   for (n = 0; n <= 20000; n++) {

@@ -57,9 +57,13 @@ fn inode_of(path: Path) -> Int {
   stat.inode
 }
 
-fn load_during(take deploy: Deploy, depth_limit: Size = 16) -> layers.Config {
+fn load_during(
+  take deploy: Deploy,
+  depth_limit: Size = 16,
+  size_limit: Size = layers.default_size_limit,
+) -> layers.Config {
   var loader = new_loader()
-  with Fs = take deploy { loader.load("a.conf", depth_limit) }
+  with Fs = take deploy { loader.load("a.conf", depth_limit, size_limit) }
 }
 
 test "a file that includes itself is a cycle, even if it's replaced once it has been read" {
@@ -98,6 +102,26 @@ test "nor is one that's given the inode of a file that was removed, but a failed
     expect load("a.conf").int("port") == 80
   } else {
     expect load_error("a.conf").problem == :unreadable("a.conf", :other)
+  }
+}
+
+test "a file that grows during a load counts as it was when it was read" {
+  layers.fake_folder("config", [
+    ("a.conf", "include b.conf\ninclude b.conf\n"),
+    ("b.conf", "n += [x]\n"),
+  ])
+  layers.fake_folder("new", [("b.conf", "n += [xy]\n")])
+
+  // Calls 2 and 3 find b.conf and read it, and so do calls 4 and 5.
+  (at, size, items) = each((2, 50, "xy xy"), (3, 50, "xy xy"), (4, 49, "x xy"), (5, 49, "x xy"))
+  deploy = Deploy { replacements: [Replacement { name: "b.conf", at }] }
+  if each(true, false) {
+    expect load_during(deploy, size_limit: size).list("n").join(" ") == items
+  } else {
+    expect load_during(deploy, size_limit: size - 1) fails layers.Error {
+      problem: :too_large("b.conf", size - 1),
+      chain: [Place { file: "a.conf", line: 2 }],
+    }
   }
 }
 

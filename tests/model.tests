@@ -74,21 +74,23 @@ fn Folder.lines_of(self, file: File) -> List<Line> {
   }
 }
 
+fn Folder.contents_of(self, file: File) -> Text {
+  written = @lines_of(file).map(line => match line {
+    :include(name) => "include {file.way_to_root}{name.path}"
+    :set_text(key, word) => "{key} = {word.spelling}"
+    :set_list(key, words) => "{key} = [{words.map(word => word.spelling).join(", ")}]"
+    :extend(key, words) => "{key} += [{words.map(word => word.spelling).join(",")}]"
+    :comment => "# a = 1"
+    :blank => ""
+    :malformed => "a = [x"
+  })
+
+  written.join(if @has_crlf { "\r\n" } else { "\n" })
+}
+
 fn write(folder: Folder) {
   for file in File.all {
-    written = folder.lines_of(file).map(line => match line {
-      :include(name) => "include {file.way_to_root}{name.path}"
-      :set_text(key, word) => "{key} = {word.spelling}"
-      :set_list(key, words) => "{key} = [{words.map(word => word.spelling).join(", ")}]"
-      :extend(key, words) => "{key} += [{words.map(word => word.spelling).join(",")}]"
-      :comment => "# a = 1"
-      :blank => ""
-      :malformed => "a = [x"
-    })
-
-    layers.fake_folder(".", [
-      (file.path, written.join(if folder.has_crlf { "\r\n" } else { "\n" })),
-    ])
+    layers.fake_folder(".", [(file.path, folder.contents_of(file))])
   }
 
   file_details.make_hard_link("config/top.conf", "config/hard.conf")
@@ -114,8 +116,17 @@ fn refusal(steps: [Step], take problem: layers.Problem) -> layers.Error {
   layers.Error { problem, chain: chain_of(steps) }
 }
 
+// The size of each file that a load has read, and the most that they may add up to.
+data Meter { sizes: List<Int> = [], limit: Size = 4_000_000 }
+
 // Pastes each included file in the place of its include.
-fn paste(folder: Folder, name: Name, steps: [Step], limit: Int) -> List<(Line, Chain)> {
+fn paste(
+  folder: Folder,
+  name: Name,
+  steps: [Step],
+  limit: Int,
+  edit meter: Meter,
+) -> List<(Line, Chain)> {
   // The paths in a file that's named from outside the root start outside it too.
   if steps.last()?.name == :escape { fail refusal(steps, :outside_root("../{name.path}")) }
   if name == :escape and not folder.allows_escape { fail refusal(steps, :outside_root(name.path)) }
@@ -130,11 +141,14 @@ fn paste(folder: Folder, name: Name, steps: [Step], limit: Int) -> List<(Line, C
 
   if steps.size > limit { fail refusal(steps, :too_deep(name.path, limit)) }
 
+  meter.sizes.push(folder.contents_of(file).size)
+  if meter.sizes.sum() > meter.limit { fail refusal(steps, :too_large(name.path, meter.limit)) }
+
   var pasted = List<(Line, Chain)>()
   for index, line in folder.lines_of(file) {
     here = copy steps + [Step { name, line: index + 1 }]
     match line {
-      :include(other) => pasted.append(paste(folder, other, here, limit))
+      :include(other) => pasted.append(paste(folder, other, here, limit, edit meter))
       :malformed => fail refusal(here, :malformed("the list isn't closed on this line"))
       else => pasted.push((line, chain_of(here)))
     }
@@ -143,8 +157,9 @@ fn paste(folder: Folder, name: Name, steps: [Step], limit: Int) -> List<(Line, C
   pasted
 }
 
-fn model(folder: Folder, limit: Int) -> Outcome {
-  pasted = paste(folder, :top, [], limit) catch error { return :refused(error) }
+fn model(folder: Folder, limit: Int, size_limit: Size = 4_000_000) -> Outcome {
+  var meter = Meter { limit: size_limit }
+  pasted = paste(folder, :top, [], limit, edit meter) catch error { return :refused(error) }
   var entries = Map<Key, Entry>()
   for (line, chain) in pasted {
     (:set_text(key, _) | :set_list(key, _) | :extend(key, _)) = line else continue
@@ -180,7 +195,7 @@ fn items_of(words: [Word], chain: Chain) -> List<(Text, Chain)> {
   words.map(word => (copy word.meaning, chain))
 }
 
-fn actual(folder: Folder, limit: Limit) -> Outcome {
+fn actual(folder: Folder, limit: Limit, size_limit: Size = 4_000_000) -> Outcome {
   var loader = new_loader()
   if folder.allows_link_out {
     loader.allow_outside("out.conf", grants.readable("./private.conf"))
@@ -190,7 +205,7 @@ fn actual(folder: Folder, limit: Limit) -> Outcome {
     loader.allow_outside("../private.conf", grants.readable("./private.conf"))
   }
 
-  config = loader.load("top.conf", limit) catch error { return :refused(error) }
+  config = loader.load("top.conf", limit, size_limit) catch error { return :refused(error) }
   :loaded(config.keys().map(key => {
     setting = config.get(key) else panic("it's listed")
     Entry {
@@ -207,10 +222,34 @@ test "any folder loads as the model says" (folder: Folder, limit: Limit) {
   expect actual(folder, limit) == model(folder, limit)
 }
 
+test "a folder with sound includes loads as the model says" (folder: Folder, limit: Limit) {
+  sound = made_sound(folder)
+  write(sound)
+  expect actual(sound, limit) == model(sound, limit) and actual(sound, 4) == model(sound, 4)
+}
+
+test "a size limit that falls at any file stops a load as the model says" (
+  drawn: Folder,
+  limit: Limit,
+  pick: u8,
+) {
+  folder = each(drawn, made_sound(drawn))
+  write(folder)
+  var meter = Meter {}
+  _ = paste(folder, :top, [], limit, edit meter) catch _ {}
+
+  for count in [Int(pick) % meter.sizes.size + 1, meter.sizes.size] {
+    size = meter.sizes[..count].sum()
+    for size_limit in max(size - 1, 0)..=size {
+      expect actual(folder, limit, size_limit) == model(folder, limit, size_limit)
+    }
+  }
+}
+
 // Most generated folders have a bad line. In these, each file includes the next, and only ever a
 // later one, so that loads go deep and reach the merge.
-test "a folder with sound includes loads as the model says" (folder: Folder, limit: Limit) {
-  sound = Folder {
+fn made_sound(folder: Folder) -> Folder {
+  Folder {
     ..folder,
     top: descending(folder.top, :top, :include(:base)),
     base: descending(folder.base, :base, :include(:env)),
@@ -220,9 +259,6 @@ test "a folder with sound includes loads as the model says" (folder: Folder, lim
     allows_link_out: true,
     allows_escape: true,
   }
-
-  write(sound)
-  expect actual(sound, limit) == model(sound, limit) and actual(sound, 4) == model(sound, 4)
 }
 
 // Puts `next` in the place of each line that could stop a load.
