@@ -13,7 +13,7 @@ import ./src/merging
 import ./src/names
 import ./src/origins
 import ./src/outcomes { is_merged_from, is_refused_for }
-import ./src/pasting { Snapshot, has_read_from, in_file }
+import ./src/pasting { Snapshot, has_read_from, in_load }
 import ./src/values
 
 pub type Config = merging.Config
@@ -76,7 +76,7 @@ pub fn Loader.load(
   // The config, or else the error, is the one that the lines of the files call for.
   claim every disk: Snapshot {
     if has_read_from(disk) {
-      found = in_file(disk, names.from_root(top), [], depth_limit)
+      found = in_load(disk, names.from_root(top), depth_limit, size_limit)
       if succeeds {
         is_merged_from(result, found)
       } else {

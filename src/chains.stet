@@ -1,11 +1,11 @@
 // The files that are being read: the top file, the one that it's including, and so on. They're in a
 // list and not on the call stack, so that the caller's depth limit is the only one.
 import ./errors { Problem }
-import ./files { FileId, Files }
+import ./files { FileId, Files, bytes_read }
 import ./names { Name }
 import ./origins { Origin, Place, chain_to, includes_in }
 import ./pasting {
-  Finding, Snapshot, Step, as_what, has_read_from, in_file, in_line, in_lines, places,
+  Finding, Snapshot, Step, as_limited, as_what, has_read_from, in_file, in_line, in_lines, places,
 }
 
 pub type Chain {
@@ -59,8 +59,9 @@ pub fn Chain.new(depth_limit: Size, size_limit: Size) -> Chain {
 // Opens a file, whose lines then come before the rest of the current file's. The top file has depth
 // 0, so the new file's depth is the number that are open.
 pub fn Chain.enter(edit self, edit files: Files, take name: Name) fails Problem {
-  claim @depth_limit == old @depth_limit
+  claim @depth_limit == old @depth_limit and @size_limit == old @size_limit
   claim before Files.read { old @open.size <= old @depth_limit }
+  claim bytes_read() + @bytes_left == old @bytes_left
 
   // A file that's already open is a cycle, by any name, unless it has gone from its own since then.
   claim every file in old @open {
@@ -92,10 +93,12 @@ pub fn Chain.enter(edit self, edit files: Files, take name: Name) fails Problem 
   claim every disk: Snapshot {
     if has_read_from(disk) and (old self).is_on(disk) {
       found = in_file(disk, old name, (old self).steps(), old @depth_limit)
+      expected = (old self).limited(found + (old self).to_come(disk))
       if fails problem {
-        found == [Finding { what: as_what(problem), chain: places((old self).steps()) }]
+        expected.first()
+          == some(Finding { what: as_what(problem), chain: places((old self).steps()) })
       } else {
-        @to_come(disk) == found + (old self).to_come(disk) and @is_on(disk)
+        @limited(@to_come(disk)) == expected and @is_on(disk)
       }
     }
   }
@@ -140,7 +143,8 @@ pub fn Chain.enter(edit self, edit files: Files, take name: Name) fails Problem 
 // A file stays open until the call after its last line, since that line may be an include.
 pub fn Chain.next_line(edit self) -> Line? {
   claim terminates
-  claim @depth_limit == old @depth_limit
+  claim @depth_limit == old @depth_limit and @size_limit == old @size_limit
+  claim @bytes_left == old @bytes_left
   claim if result is some(line) { includes_in(line.origin.included_by).size <= @depth_limit }
 
   // The line's file is still open, and so is each file that led to it.
@@ -225,6 +229,11 @@ spec fn steps_of(open: [OpenFile]) -> [Step] {
 
 // All that's still to be found: in the rest of the current file, and then of each file above it.
 pub spec fn Chain.to_come(self, disk: Snapshot) -> [Finding] { rest_of(disk, @open, @depth_limit) }
+
+// What's found, as far as the bytes that are left allow.
+pub spec fn Chain.limited(self, found: [Finding]) -> [Finding] {
+  as_limited(found, @bytes_left, @size_limit)
+}
 
 spec fn rest_of(disk: Snapshot, open: [OpenFile], limit: Size) -> [Finding] {
   file = open.last() else return []

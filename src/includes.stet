@@ -1,11 +1,12 @@
 // Follows a top file's includes, and lists the assignments in the order in which they're met.
+import grants
 import ./chains { Chain, Written, line_work, was_read }
 import ./errors { Error, error_at }
-import ./files { Files }
+import ./files { Files, bytes_read }
 import ./merging { Assignment }
 import ./names { Name }
 import ./origins { includes_in }
-import ./pasting { Snapshot, as_findings, has_read_from, in_file, stops_at }
+import ./pasting { Snapshot, as_findings, has_read_from, in_load, stops_at }
 import ./syntax
 
 pub fn expand(edit files: Files, top: Name, depth_limit: Size, size_limit: Size) -> List<Assignment>
@@ -19,17 +20,21 @@ pub fn expand(edit files: Files, top: Name, depth_limit: Size, size_limit: Size)
     }
   }
 
+  // The same goes for the bytes that the disk hands over.
+  claim before grants.Readable.read_text(_, _, max_bytes) { bytes_read() + max_bytes <= size_limit }
+  claim bytes_read() <= size_limit
+
   // The result has every line that sets or extends a key, in order, each with its file, its number
   // and its includes. It only fails if a line is at fault, and then with the first one's chain.
   claim every disk: Snapshot {
     if has_read_from(disk) {
-      found = in_file(disk, top, [], depth_limit)
+      found = in_load(disk, top, depth_limit, size_limit)
       if succeeds { as_findings(result) == found } else { fails error and stops_at(found, error) }
     }
   }
 
   // No line of a file that was read is lost, and no value is blamed on a line that doesn't say it.
-  // These don't rest on `in_file`, and hold even if files change during the load.
+  // These don't rest on `in_load`, and hold even if files change during the load.
   claim if succeeds {
     every line: Written {
       if was_read(line) and assigns(line) {
@@ -67,11 +72,13 @@ pub fn expand(edit files: Files, top: Name, depth_limit: Size, size_limit: Size)
     invariant every source in sources { was_read(source) }
     invariant sources.size == assignments.size
     invariant every at, source in sources { says(source, assignments[at]) }
-    invariant chain.depth_limit == depth_limit
+    invariant chain.depth_limit == depth_limit and chain.size_limit == size_limit
+    invariant bytes_read() + chain.bytes_left == size_limit
     invariant every disk: Snapshot {
       if has_read_from(disk) {
         chain.is_on(disk)
-          and as_findings(assignments) + chain.to_come(disk) == in_file(disk, top, [], depth_limit)
+          and as_findings(assignments) + chain.limited(chain.to_come(disk))
+            == in_load(disk, top, depth_limit, size_limit)
       }
     }
 

@@ -37,7 +37,11 @@ pub spec fn has_read_from(disk: Snapshot) -> Bool {
 // What a line comes to, and the chain that ends in that line.
 pub spec data Finding { what: What, chain: List<Place> }
 
-pub spec type What = assignment(key: Text, change: Change) | cycle(List<Place>) | problem(Problem)
+pub spec type What =
+  | assignment(key: Text, change: Change)
+  | cycle(List<Place>)
+  | problem(Problem)
+  | file(name: Name, size: Int)  // This comes before what's found in the file's lines.
 
 pub spec fn as_what(problem: Problem) -> What {
   if problem is :cycle(includes) { :cycle(includes) } else { :problem(problem) }
@@ -54,6 +58,23 @@ pub spec fn as_findings(assignments: [Assignment]) -> [Finding] {
 pub spec fn stops_at(findings: [Finding], error: Error) -> Bool {
   findings.find_where(finding => finding.what is not :assignment(_, _)) is some(at)
     and findings[at] == Finding { what: as_what(error.problem), chain: error.chain }
+}
+
+// Takes each file's size from the `left` bytes that remain of the limit, and leaves what's found in
+// its lines. The first file that doesn't fit is a problem, and nothing is found after that.
+pub spec fn as_limited(found: [Finding], left: Int, limit: Size) -> [Finding] {
+  first = found.first() else return []
+  :file(name, size) = first.what else return [first] + as_limited(found[1..], left, limit)
+  if size > left {
+    return [Finding { ..first, what: :problem(:too_large(name.text(), limit)) }]
+  }
+
+  as_limited(found[1..], left - size, limit)
+}
+
+// All that a load of `top` should find.
+pub spec fn in_load(disk: Snapshot, top: Name, depth_limit: Size, size_limit: Size) -> [Finding] {
+  as_limited(in_file(disk, top, [], depth_limit), size_limit, size_limit)
 }
 
 // A line on the way down from the top file, and the file that it's in.
@@ -80,7 +101,8 @@ pub spec fn in_file(disk: Snapshot, name: Name, above: [Step], limit: Size) -> [
   }
 
   match disk.text_of(name) {
-    :found(text) => in_lines(disk, name, id, text.lines(), 0, above, limit)
+    :found(text) => [Finding { what: :file(name, text.size), chain }]
+      + in_lines(disk, name, id, text.lines(), 0, above, limit)
     :refused(problem) => [Finding { what: as_what(problem), chain }]
   }
 }
