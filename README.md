@@ -114,8 +114,9 @@ test "the host's port wins" with layers {
   last of them. An extended list is the last list that was set, and then all that was added, and each
   item has the origin of the line that added it.
 - **A load fails exactly if something is at fault:** a file that can't be found or may not be read, a
-  cycle, an include that's too deep, a malformed line, or failing those, a line that extends a text.
-  The error is about the first one, and has the chain of includes that led to it.
+  cycle, an include that's too deep, a file that would pass the size limit, a malformed line, or failing
+  those, a line that extends a text. The error is about the first one, and has the chain of includes
+  that led to it.
 - Those two hold unless a name gets two different answers from the disk during one load, as when a
   file is rewritten between two includes of it. Even then, what goes to the merge has every line that
   was read and sets or extends a key, and blames no value on a line that didn't say it.
@@ -128,9 +129,10 @@ test "the host's port wins" with layers {
   Nothing but the marked call adds such a handle. Any other name is refused if it's absolute or its `..`
   segments climb out of the root. If not, the root's handle is asked for that very path, with its `.`
   and `..` segments resolved.
-- **Includes can't go on forever,** since the depth limit bounds the number of lines that a load takes.
-  That bound is astronomical, and is no limit on time or memory (see NOTES.md). Parsing, resolving a
-  path and merging end too. That finding and reading one file ends is only tested.
+- **Size.** No load takes in more bytes than the size limit, however often files are included, and even
+  if one grows meanwhile. Each read asks the disk for no more than what's left of the limit.
+- **Includes can't go on forever,** since a load takes no more lines than its size limit has bytes.
+  Parsing, resolving a path and merging end too. That finding and reading one file ends is only tested.
 - **The getters** return the key's value if it has their type. Otherwise they fail, with the chain that
   led to the key's last line if it's set. `keys()` lists every key that's set, and no other.
 
@@ -144,9 +146,11 @@ on the fake one they also swap links in during a load. That's for a root from `g
 from `grants.readable_files` checks for links before it opens a file, so Stet doesn't promise that it
 stops a link that's swapped in between.
 
-**Only tested:** what each line means, which problem is reported for a file that can't be read, how a
-name outside the root is spelled, the order of `keys()`, the wording of errors and of `explain`, that
-an error holds no value, and that build rules can forbid the marked call. Whole loads are compared with
-a plain model on generated folders, which have links, marked calls, empty values and malformed lines.
-Others are loaded while a deploy replaces their files, on a disk that reuses inode numbers.
-The largest inputs tried are a file of a million lines, and includes 20,000 deep.
+**Only tested:** what each line means and which lines are malformed, which problem is reported for a
+file that can't be read, telling such a file from one that's too large, how a name outside the root is
+spelled, the order of `keys()`, the wording of errors and of `explain` with its escapes, that an error
+holds no value, and that build rules can forbid the marked call. Whole loads are compared with a plain
+model on generated folders, which have links, marked calls, empty values, malformed lines and tight
+size limits. Others are loaded while a deploy replaces their files, on a disk that reuses inode numbers.
+The largest inputs tried are a file of a million lines, includes 20,000 deep, a stray file of 1.5 GB,
+and 16 files that each include the next three times.

@@ -103,10 +103,8 @@ pub fn Chain.enter(edit self, edit files: Files, take name: Name) fails Problem 
     }
   }
 
-  // The file adds less work than its include stood for.
-  claim if succeeds {
-    @work_left() < (old self).work_left() + (old self).include_work()
-  }
+  // The file has no more lines than bytes.
+  claim if succeeds { @work_left() <= (old self).work_left() }
 
   // All of its lines are unread, and no other line is added or dropped.
   claim if succeeds {
@@ -170,8 +168,7 @@ pub fn Chain.next_line(edit self) -> Line? {
 
   claim if result is some(line) { chain_to(line.origin) == places(@steps()) }
 
-  // Each line uses up as much work as an include could add.
-  claim if result is not none { @work_left() + @include_work() <= (old self).work_left() }
+  claim if result is not none { @work_left() < (old self).work_left() }
 
   // It takes one unread line, and only returns none when there are no more.
   claim if result is some(line) {
@@ -247,29 +244,7 @@ spec fn rest_of(disk: Snapshot, open: [OpenFile], limit: Size) -> [Finding] {
 pub spec fn Chain.work_left(self) -> Int {
   claim result >= 0
 
-  work_in(@open, @depth_limit)
-}
-
-// The most lines that a line of the current file can stand for.
-pub spec fn Chain.include_work(self) -> Int {
-  claim result >= 1
-
-  line_work(@depth_limit + 1 - @open.size)
-}
-
-spec fn work_in(open: [OpenFile], limit: Int) -> Int {
-  claim result >= 0
-
-  file = open.last() else return 0
-  lines_left = max(file.lines.size - file.lines_read, 0)
-  work_in(open[..open.size - 1], limit) + lines_left * line_work(limit + 1 - open.size)
-}
-
-// A line stands for itself, and if it has levels below it, for the longest file that a List holds.
-pub spec fn line_work(levels_below: Int) -> Int {
-  claim result >= 1
-
-  if levels_below <= 0 { 1 } else { 1 + (1 << 56) * line_work(levels_below - 1) }
+  @bytes_left + @open.sum(file => max(file.lines.size - file.lines_read, 0))
 }
 
 // A line as it's written in its file.

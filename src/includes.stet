@@ -1,6 +1,6 @@
 // Follows a top file's includes, and lists the assignments in the order in which they're met.
 import grants
-import ./chains { Chain, Written, line_work, was_read }
+import ./chains { Chain, Written, was_read }
 import ./errors { Error, error_at }
 import ./files { Files, bytes_read }
 import ./merging { Assignment }
@@ -51,14 +51,14 @@ pub fn expand(edit files: Files, top: Name, depth_limit: Size, size_limit: Size)
 
   // The loop ends, since each pass takes a line. `claim terminates` can't say so, because nothing
   // limits how long the disk takes over a read.
-  claim Chain.next_line.calls.size <= line_work(depth_limit + 1)
+  claim Chain.next_line.calls.size <= size_limit + 1
 
   var chain = Chain.new(depth_limit, size_limit), assignments = List<Assignment>()
   spec var sources: [Written] = []  // the line of each assignment
   chain.enter(edit files, top) catch problem { fail Error { problem, chain: [] } }
 
   while chain.next_line() is some(line) {
-    invariant Chain.next_line.calls.size + chain.work_left() < line_work(depth_limit + 1)
+    invariant Chain.next_line.calls.size + chain.work_left() <= size_limit
     invariant every written: Written {
       if chain.has_unread(written) { was_read(written) }
     }
