@@ -1,17 +1,5 @@
 # Notes
 
-## Open questions
-- **Should a fragment that's included twice count twice?** It does here, since includes are followed
-  in order: it sets its keys again, and extends its lists again. So if a host includes an environment
-  and then a role, and both include the base, the base undoes the environment's overrides. The
-  alternative is to skip a file that this load has already read.
-- **Should an include start where a linked file really is?** It starts where the link is, and `..` is
-  resolved first. So if `current` is a link to `rel/v2`, then `include ../a.conf` in current/app.conf
-  reads the root's a.conf, where a shell would read rel/a.conf. Both are in the root. The root's handle
-  can't say where a link leads, so the alternative is to refuse a `..` that leaves a linked folder,
-  which would also refuse it in a subfolder of a mounted Kubernetes ConfigMap.
-- **What is the depth limit?** SPEC.md doesn't state a number. The caller does, and it's 16 otherwise.
-
 ## Rules that must always hold
 1. No include reads a file outside my root, by `..` or by a link, unless my program allowed that
    file with the marked call.
@@ -25,8 +13,6 @@
    grows meanwhile.
 
 ## Other rules
-- A path is resolved by its text before any link is followed. So `link/../a.conf` is the a.conf beside
-  the link, and a file that's reached by a link has the link's name and includes from the link's folder.
 - An absolute path, or a path or link that climbs out of the root, counts as outside even if it ends in
   the root.
 - A hard link in the root counts as a file in the root.

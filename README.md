@@ -50,6 +50,10 @@ included. The first file that would take the load past `size_limit` fails it wit
 `too_large(file, size_limit)`, and isn't read in full. If that file also can't be found, may not be
 read, closes a cycle or is too deep, that's reported instead.
 
+The limit is on the bytes that are read, and a load takes more memory than that. 4,000,000 bytes of the
+shortest settings take about 300 MB. Each also keeps its file's name, so under a name of 1,000 bytes they
+take 2.3 GB. Choose a lower limit if you don't trust everyone who can write to the root.
+
 In the text of an error, an origin or an explanation, a newline in a file's name is shown as `\n`, and
 a carriage return as `\r`, so a name can't forge a line in a log. The names in their fields are exact.
 
@@ -76,6 +80,13 @@ admins += [ann, bo]      # extends the list, or starts it
   and `admins-= [bo]` are both malformed lines. To remove an item, set the list again without it.
 - An include's path starts in the folder of the file that has it. It may use `..` and links, as long
   as they stay in the root.
+- A path is resolved by its text, before any link is followed. So a file that's reached by a link has
+  the link's name, and includes from the link's folder. If app.conf is a link to rel/v2/app.conf, its
+  `include db.conf` reads the root's db.conf, and not rel/v2/db.conf. And if `current` is a link to
+  rel/v2, then `include ../a.conf` in current/app.conf reads the root's a.conf, and not rel/a.conf.
+- **A file that's included twice counts twice, which can undo an override.** It sets its keys again, and
+  extends its lists again. If a host includes an environment and then a role, and both include the base,
+  the base's values replace the environment's. So include the base only once.
 
 ## A file outside the root
 An include of an absolute path, or one that leaves the root, fails unless the program has allowed that

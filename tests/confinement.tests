@@ -57,6 +57,20 @@ test "links that stay in the root are followed, as in a mounted Kubernetes Confi
   expect history_of(load("a.conf"), "port") == ["a.conf:1 -> b.conf:1"]
 }
 
+test "a linked file includes from the link's folder" {
+  layers.fake_folder("config", [("db.conf", "db = root"), ("a.conf", "a = root")])
+  layers.fake_folder("config/rel", [
+    ("a.conf", "a = rel"),
+    ("v2/db.conf", "db = v2"),
+    ("v2/app.conf", "include db.conf"),
+    ("v2/up.conf", "include ../a.conf"),
+  ])
+
+  file_details.make_symlink("rel/v2/app.conf", "config/app.conf")
+  file_details.make_symlink("rel/v2", "config/current")
+  expect load("app.conf").text("db") == "root" and load("current/up.conf").text("a") == "root"
+}
+
 test "a broken link is reported as unreadable" {
   layers.fake_folder("config", [("a.conf", "")])
   file_details.make_symlink("gone.conf", "config/dangling")
