@@ -95,6 +95,46 @@ fn Files.stat_in_root(edit self, path: Str) -> io.Stat? {
   if stat.kind == :link { @root.open(path).stat() } else { stat }
 }
 
+// Says whether nothing has this name, or that of a folder on the way. It says no in any doubt,
+// since the file is then included as any other is, and that reports the fault.
+pub fn Files.is_absent(edit self, name: Name) -> Bool {
+  claim never uses files except [grants.Readable.exists, grants.Readable.stat, grants.Readable.open]
+  claim before grants.Readable.exists(handle, below) { (old self).leads_to(name, handle, below) }
+
+  // Nothing is absent unless its own handle says so. A name that may not be read has no handle.
+  claim if result { grants.Readable.exists returned false }
+
+  path = "{name}"
+  {
+    if @outside.get(name) is some(file) {
+      not file.exists(".") and not (name.is_in_root() and @has_broken_link(path))
+    } else {
+      name.is_in_root() and not @root.exists(path) and not @has_broken_link(path)
+    }
+  } catch _ {
+    false
+  }
+}
+
+// Says whether a link is why `path` led to nothing. The disk says `missing` of that too, so we look
+// at the last thing on the way that does exist.
+fn Files.has_broken_link(edit self, path: Str) -> Bool {
+  var way = path
+  loop {
+    // The handle refuses a folder that's outside the root, or that isn't among its names.
+    found = @root.stat(way) catch io.Error { reason: :denied, .. } { return false }
+    if found is some(stat) { return stat.kind == :link and (way == path or @dangles(way)) }
+    (folder, some(_)) = way.cut_last('/') else return false
+    way = folder
+  }
+}
+
+// We may be allowed to pass through a folder that we may not open.
+fn Files.dangles(edit self, link: Str) -> Bool {
+  _ = @root.open(link) catch error { return error.reason != :denied }
+  false
+}
+
 // Returns none if the file has more than `max_bytes` bytes.
 pub fn Files.read(self, name: Name, max_bytes: Size) -> Text? fails Problem {
   claim never uses files except [

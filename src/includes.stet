@@ -93,8 +93,10 @@ pub fn expand(edit files: Files, top: Name, depth_limit: Size, size_limit: Size)
         spec sources = sources + [line.written()]
         assignments.push(Assignment { key, change, origin: line.origin })
       }
-      :include(path) => chain.enter(edit files, line.file.beside(path)) catch problem {
-        fail error_at(line.origin, problem)
+      :include(path) | :include_if_exists(path) => {
+        name = line.file.beside(path)
+        if statement is :include_if_exists(_) and files.is_absent(name) { continue }
+        chain.enter(edit files, name) catch problem { fail error_at(line.origin, problem) }
       }
     }
   }

@@ -9,7 +9,11 @@ import ./syntax
 import ./values { Change }
 
 // How each name would be answered, if it were looked up or read.
-pub spec data Snapshot { ids: SpecMap<Name, Lookup>, texts: SpecMap<Name, Reading> }
+pub spec data Snapshot {
+  ids: SpecMap<Name, Lookup>,
+  texts: SpecMap<Name, Reading>,
+  absent: SpecSet<Name>,
+}
 
 pub type Lookup = found(FileId) | refused(Problem)
 pub type Reading = found(Text) | refused(Problem)
@@ -32,6 +36,7 @@ pub spec fn has_read_from(disk: Snapshot) -> Bool {
         and if contents is some(all) { all == text } else { text.size > max_bytes }
     })
     and (every Files.read(_, name) failed problem { disk.text_of(name) == :refused(problem) })
+    and (every Files.is_absent(_, name) returned is_absent { disk.absent.has(name) == is_absent })
 }
 
 // What a line comes to, and the chain that ends in that line.
@@ -138,5 +143,7 @@ pub spec fn in_line(disk: Snapshot, name: Name, line: Str, here: [Step], limit: 
     :blank => []
     :assign(key, change) => [Finding { what: :assignment(key, change), chain }]
     :include(path) => in_file(disk, name.beside(path), here, limit)
+    :include_if_exists(path) if disk.absent.has(name.beside(path)) => []
+    :include_if_exists(path) => in_file(disk, name.beside(path), here, limit)
   }
 }

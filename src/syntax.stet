@@ -2,7 +2,11 @@
 import scan { Scanner }
 import ./values { Change, Value }
 
-pub type Statement = blank | include(path: Text) | assign(key: Text, change: Change)
+pub type Statement =
+  | blank
+  | include(path: Text)
+  | include_if_exists(path: Text)
+  | assign(key: Text, change: Change)
 
 // The message never quotes the line, which may hold a secret.
 pub data Malformed { message: Text }
@@ -44,7 +48,8 @@ fn parse_statement(edit input: Scanner) -> Statement {
   if key.is_empty() { fail Malformed { message: "expected a key or an include" } }
   input.skip_while(blanks)
 
-  if key == "include" { return :include(parse_path(edit input)) }
+  if key == "include" { return :include(parse_path(edit input, key)) }
+  if key == "include_if_exists" { return :include_if_exists(parse_path(edit input, key)) }
   is_set = input.eat("=")
   if not is_set and not input.eat("+=") {
     fail Malformed { message: "expected = or += after the key" }
@@ -61,10 +66,10 @@ fn parse_statement(edit input: Scanner) -> Statement {
   :assign(key, :extend(items))
 }
 
-fn parse_path(edit input: Scanner) -> Text {
+fn parse_path(edit input: Scanner, word: Str) -> Text {
   // If this set a key named include, the file that was meant would silently be left out.
-  if input.eat("=") or input.eat("+=") { fail Malformed { message: "include takes no = or +=" } }
-  if is_finished(edit input) { fail Malformed { message: "expected a path after include" } }
+  if input.eat("=") or input.eat("+=") { fail Malformed { message: "{word} takes no = or +=" } }
+  if is_finished(edit input) { fail Malformed { message: "expected a path after {word}" } }
   parse_text(edit input, no_delimiters)
 }
 

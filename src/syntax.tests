@@ -63,6 +63,19 @@ test "an include names a path" {
   expect parse_line("include EU/[a,b].conf") == :include("EU/[a,b].conf")
 }
 
+test "an optional include names one in the same way, and only that very word starts one" {
+  expect parse_line("include_if_exists a b.conf # shared") == :include_if_exists("a b.conf")
+  expect parse_line(`include_if_exists "#1.conf"`) == :include_if_exists("#1.conf")
+  key = each("include_if", "include_if_exists.a", "Include_if_exists")
+  expect parse_line("{key} = 1") == sets(key, "1")
+}
+
+test "an optional include needs a path, and can't be a key" {
+  expect complaint("include_if_exists") == "expected a path after include_if_exists"
+  expect complaint("include_if_exists {each("= x", "+= [x]")}")
+    == "include_if_exists takes no = or +="
+}
+
 fn complaint(line: Str) -> Text {
   _ = parse_line(line) catch e { return e.message }
   "accepted"

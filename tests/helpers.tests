@@ -1,4 +1,5 @@
 // These tests see the package as its users do. The root is the folder config on the fake disk.
+import file_details
 import grants
 import layers
 
@@ -19,4 +20,9 @@ pub fn load_error(top: Str) -> layers.Error {
 pub fn history_of(config: layers.Config, key: Str) -> List<Text> {
   setting = config.get(key) else return []
   setting.history.map(assignment => "{assignment.origin}")
+}
+
+// Makes a symbolic link in the root.
+pub fn make_link(name: Str, target: Path) {
+  file_details.make_symlink(target, Path.inside("config", name) else panic("it's a name"))
 }
