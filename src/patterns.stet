@@ -1,0 +1,38 @@
+// Chooses the names in a folder that a pattern matches. It goes by the bytes that a name has on the
+// disk, which needn't be UTF-8.
+
+// What a pattern has before its first star, between its stars, and after its last. No middle piece
+// is empty, so the work on a name is bounded by the name's length, however long the pattern is.
+pub type Pattern { start: Text, middle: List<Text>, end: Text }
+
+// Returns the pattern in the last part of an include's path, or none if that part has no star.
+pub fn pattern_in(path: Str) -> Pattern? {
+  (before_slash, after_slash) = path.cut_last('/')
+  pieces = (after_slash else before_slash).split('*').map(piece => copy piece)
+  if pieces.size < 2 { return none }
+  middle = pieces[1..pieces.size - 1].filter(piece => not piece.is_empty())
+  Pattern { start: pieces[0], middle, end: pieces[pieces.size - 1] }
+}
+
+// Returns the names that match, each once, in byte order.
+pub fn Pattern.select(self, names: [List<u8>]) -> List<List<u8>> {
+  var matches = names.filter(name => @matches(name))
+  matches.sort()
+
+  // A disk may list a name twice if it's replaced during the listing.
+  matches.dedup()
+  matches
+}
+
+fn Pattern.matches(self, name: [u8]) -> Bool {
+  if name.starts_with(".") and not @start.starts_with(".") { return false }
+  var rest = name.strip_prefix(@start) else return false
+
+  // The earliest place for a piece leaves the most room for the others.
+  for piece in @middle {
+    at = rest.find_bytes(piece) else return false
+    rest = rest[at + piece.size..]
+  }
+
+  rest.ends_with(@end)
+}
