@@ -64,7 +64,7 @@ pub fn Loader.load(
   depth_limit: Size = default_depth_limit,
   size_limit: Size = default_size_limit,
 ) -> Config fails Error uses files.read {
-  claim never uses files except [Files.identify, Files.is_absent, Files.read]
+  claim never uses files except [Files.identify, Files.is_absent, Files.list, Files.read]
   claim before includes.expand(_, _, limit) { limit == depth_limit }
 
   // No read may return more than what the earlier ones have left of the limit. That goes by what

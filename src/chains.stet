@@ -4,6 +4,7 @@ import ./errors { Problem }
 import ./files { FileId, Files, bytes_read }
 import ./names { Name }
 import ./origins { Origin, Place, chain_to, includes_in }
+import ./patterns { Pattern }
 import ./pasting {
   Finding, Snapshot, Step, as_limited, as_what, has_read_from, in_file, in_line, in_lines, places,
 }
@@ -34,7 +35,11 @@ type OpenFile {
   lines: List<Text>,
   lines_read: Size,
   included_by: Frozen<Origin>?,
+  matches: Matches? = none,  // those of the last pattern that it had
 }
+
+// The names in `folder` that a pattern matched, and how many of them have been included.
+type Matches { folder: Name, names: List<List<u8>>, taken: Size }
 
 // The line that was read last. If another file is open below this one, that's its include.
 fn OpenFile.origin(self) -> Origin {
@@ -51,6 +56,9 @@ fn OpenFile.is_same(self, edit files: Files, name: Name, id: FileId) -> Bool fai
 }
 
 pub data Line { text: Text, file: Name, origin: Origin }
+
+// A match has the origin of the line with its pattern.
+pub type Next = line(Line) | matched(name: Name, origin: Origin)
 
 pub fn Chain.new(depth_limit: Size, size_limit: Size) -> Chain {
   Chain { depth_limit, size_limit, bytes_left: size_limit, open: [] }
@@ -138,16 +146,38 @@ pub fn Chain.enter(edit self, edit files: Files, take name: Name) fails Problem 
   @open.push(OpenFile { id, name, label, lines, lines_read: 0, included_by })
 }
 
-// A file stays open until the call after its last line, since that line may be an include.
-pub fn Chain.next_line(edit self) -> Line? {
+// Lists a folder for the current line's pattern, whose matches then come before the next line.
+pub fn Chain.find_matches(
+  edit self,
+  edit files: Files,
+  take folder: Name,
+  pattern: Pattern,
+  is_optional: Bool,
+) fails Problem {
+  listed = files.list(folder) else {
+    if is_optional { return }
+    fail :unreadable("{folder}", :missing)
+  }
+
+  size = listed.sum(name => name.size + 1)
+  if size > @bytes_left { fail :too_large("{folder}", @size_limit) }
+  @bytes_left -= size
+
+  edit file = @open.last() else panic("the line's file is still open")
+  file.matches = Matches { folder, names: pattern.select(listed), taken: 0 }
+}
+
+// A file stays open until the call after its last line or match, which may have led to another
+// file.
+pub fn Chain.next(edit self) -> Next? {
   claim terminates
   claim @depth_limit == old @depth_limit and @size_limit == old @size_limit
   claim @bytes_left == old @bytes_left
-  claim if result is some(line) { includes_in(line.origin.included_by).size <= @depth_limit }
+  claim if result is some(:line(line)) { includes_in(line.origin.included_by).size <= @depth_limit }
 
   // The line's file is still open, and so is each file that led to it.
   claim @open.size <= old @open.size and ids_of(@open) == ids_of((old @open)[..@open.size])
-  claim if result is some(line) {
+  claim if result is some(:line(line)) {
     includes_in(line.origin.included_by) + [line.origin.place()] == places_of(@open)
   }
 
@@ -159,19 +189,19 @@ pub fn Chain.next_line(edit self) -> Line? {
   // No line is skipped or repeated.
   claim every disk: Snapshot {
     (old self).to_come(disk)
-      == if result is some(line) {
+      == if result is some(:line(line)) {
         in_line(disk, line.file, line.text, @steps(), @depth_limit) + @to_come(disk)
       } else {
         []
       }
   }
 
-  claim if result is some(line) { chain_to(line.origin) == places(@steps()) }
+  claim if result is some(:line(line)) { chain_to(line.origin) == places(@steps()) }
 
   claim if result is not none { @work_left() < (old self).work_left() }
 
   // It takes one unread line, and only returns none when there are no more.
-  claim if result is some(line) {
+  claim if result is some(:line(line)) {
     (old self).has_unread(line.written())
   } else {
     every written: Written { not @has_unread(written) }
@@ -179,7 +209,7 @@ pub fn Chain.next_line(edit self) -> Line? {
 
   claim every written: Written {
     (old self).has_unread(written)
-      == (@has_unread(written) or (result is some(line) and written == line.written()))
+      == (@has_unread(written) or (result is some(:line(line)) and written == line.written()))
   }
 
   while edit @open.last() is some(file) {
@@ -187,9 +217,15 @@ pub fn Chain.next_line(edit self) -> Line? {
     invariant @work_left() <= (old self).work_left()
     invariant every disk: Snapshot { @to_come(disk) == (old self).to_come(disk) }
 
+    if edit file.matches is some(matches) and matches.names.get(matches.taken) is some(listed) {
+      matches.taken += 1
+      name = matches.folder.entry(listed)
+      return :matched(name, file.origin())
+    }
+
     if file.lines.get(file.lines_read) is some(text) {
       file.lines_read += 1
-      return Line { text, file: file.name, origin: file.origin() }
+      return :line(Line { text, file: file.name, origin: file.origin() })
     }
 
     _ = @open.pop()

@@ -1,6 +1,7 @@
 // The only module that touches the disk.
 import grants
 import io
+import system
 import ./errors { Problem }
 import ./names { Name }
 
@@ -93,6 +94,29 @@ pub fn Files.identify(edit self, name: Name) -> FileId fails Problem {
 fn Files.stat_in_root(edit self, path: Str) -> io.Stat? {
   stat = try @root.stat(path)
   if stat.kind == :link { @root.open(path).stat() } else { stat }
+}
+
+// Returns the bytes of each name in a folder, or none if the folder is absent. The marked call only
+// allows files, so this always asks the root.
+pub fn Files.list(edit self, folder: Name) -> List<List<u8>>? fails Problem {
+  claim never uses files except [
+    grants.Readable.list_names,
+    grants.Readable.stat,
+    grants.Readable.open,
+  ]
+
+  claim before grants.Readable.list_names(handle, below) {
+    identical(handle, old @root) and folder.is_in_root() and below == folder.text()
+  }
+
+  path = "{folder}"
+  if not folder.is_in_root() { fail :outside_root(path) }
+  names = @root.list_names(path) catch error {
+    if error.reason is :missing and not (@has_broken_link(path) catch _ { true }) { return none }
+    fail @problem_in_root(path, error)
+  }
+
+  names.map(name => system.raw_name_bytes(name))
 }
 
 // Says whether nothing has this name, or that of a folder on the way. It says no in any doubt,

@@ -1,12 +1,13 @@
 // Follows a top file's includes, and lists the assignments in the order in which they're met.
 import grants
 import ./chains { Chain, Written, was_read }
-import ./errors { Error, error_at }
+import ./errors { Error, Problem, error_at }
 import ./files { Files, bytes_read }
 import ./merging { Assignment }
 import ./names { Name }
 import ./origins { includes_in }
 import ./pasting { Snapshot, as_findings, has_read_from, in_load, stops_at }
+import ./patterns { pattern_in }
 import ./syntax
 
 pub fn expand(edit files: Files, top: Name, depth_limit: Size, size_limit: Size) -> List<Assignment>
@@ -51,14 +52,14 @@ pub fn expand(edit files: Files, top: Name, depth_limit: Size, size_limit: Size)
 
   // The loop ends, since each pass takes a line. `claim terminates` can't say so, because nothing
   // limits how long the disk takes over a read.
-  claim Chain.next_line.calls.size <= size_limit + 1
+  claim Chain.next.calls.size <= size_limit + 1
 
   var chain = Chain.new(depth_limit, size_limit), assignments = List<Assignment>()
   spec var sources: [Written] = []  // the line of each assignment
   chain.enter(edit files, top) catch problem { fail Error { problem, chain: [] } }
 
-  while chain.next_line() is some(line) {
-    invariant Chain.next_line.calls.size + chain.work_left() <= size_limit
+  while chain.next() is some(next) {
+    invariant Chain.next.calls.size + chain.work_left() <= size_limit
     invariant every written: Written {
       if chain.has_unread(written) { was_read(written) }
     }
@@ -82,6 +83,14 @@ pub fn expand(edit files: Files, top: Name, depth_limit: Size, size_limit: Size)
       }
     }
 
+    line = match next {
+      :line(line) => line
+      :matched(name, origin) => {
+        chain.enter(edit files, name) catch problem { fail error_at(origin, problem) }
+        continue
+      }
+    }
+
     prove was_read(line.written())
     statement = syntax.parse_line(line.text) catch e {
       fail error_at(line.origin, :malformed(e.message))
@@ -94,9 +103,10 @@ pub fn expand(edit files: Files, top: Name, depth_limit: Size, size_limit: Size)
         assignments.push(Assignment { key, change, origin: line.origin })
       }
       :include(path) | :include_if_exists(path) => {
-        name = line.file.beside(path)
-        if statement is :include_if_exists(_) and files.is_absent(name) { continue }
-        chain.enter(edit files, name) catch problem { fail error_at(line.origin, problem) }
+        is_optional = statement is :include_if_exists(_)
+        include(edit chain, edit files, line.file, path, is_optional) catch problem {
+          fail error_at(line.origin, problem)
+        }
       }
     }
   }
@@ -111,6 +121,17 @@ pub fn expand(edit files: Files, top: Name, depth_limit: Size, size_limit: Size)
   }
 
   assignments
+}
+
+// Acts on an include of `path` in `file`, which is the chain's current file.
+fn include(edit chain: Chain, edit files: Files, file: Name, path: Str, is_optional: Bool)
+    fails Problem {
+  name = file.beside(path)
+  if pattern_in(path) is some(pattern) {
+    chain.find_matches(edit files, name.folder(), pattern, is_optional)
+  } else if not (is_optional and files.is_absent(name)) {
+    chain.enter(edit files, name)
+  }
 }
 
 spec fn says(line: Written, assignment: Assignment) -> Bool {

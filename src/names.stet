@@ -1,5 +1,6 @@
 // The names of config files, each with one spelling. This module goes by the text of a path alone.
 // Links are dealt with where a file is opened.
+import system
 
 // A name starts at the root, unless it's absolute. It goes up `climbs` folders, and then down
 // through `parts`.
@@ -22,6 +23,21 @@ pub fn Name.beside(self, path: Str) -> Name {
   claim result.spot() == destination(@spot().parent(), path)
 
   @follow("..").follow(path)
+}
+
+pub fn Name.folder(self) -> Name {
+  claim terminates
+  claim result.spot() == @spot().parent()
+
+  @follow("..")
+}
+
+// Names an entry of this folder, given the bytes that the disk listed.
+pub fn Name.entry(self, listed: [u8]) -> Name {
+  claim terminates
+  claim result.spot() == destination(@spot(), system.decode_file_name(listed))
+
+  @follow(system.decode_file_name(listed))
 }
 
 // A path that leaves the root stays outside even if it comes back, since we aren't told what the

@@ -70,7 +70,12 @@ fn parse_path(edit input: Scanner, word: Str) -> Text {
   // If this set a key named include, the file that was meant would silently be left out.
   if input.eat("=") or input.eat("+=") { fail Malformed { message: "{word} takes no = or +=" } }
   if is_finished(edit input) { fail Malformed { message: "expected a path after {word}" } }
-  parse_text(edit input, no_delimiters)
+  path = parse_text(edit input, no_delimiters)
+  if path.cut('*').1 is some(after_star) and after_star.has('/') {
+    fail Malformed { message: "a * can only be in the last part of a path" }
+  }
+
+  path
 }
 
 fn parse_value(edit input: Scanner) -> Value {

@@ -70,6 +70,13 @@ test "an optional include names one in the same way, and only that very word sta
   expect parse_line("{key} = 1") == sets(key, "1")
 }
 
+test "a star may only be in the last part of a path" {
+  word = each("include", "include_if_exists")
+  expect complaint("{word} {each("*", "d/*", `"d/*b*"`, "d/* # a/b")}") == "accepted"
+  expect complaint("{word} {each("*/a", "d/*/", "a*b/*", `"*/a"`, "*/../a")}")
+    == "a * can only be in the last part of a path"
+}
+
 test "an optional include needs a path, and can't be a key" {
   expect complaint("include_if_exists") == "expected a path after include_if_exists"
   expect complaint("include_if_exists {each("= x", "+= [x]")}")

@@ -1,0 +1,185 @@
+import grants
+import io
+import layers { Place }
+import ./helpers { history_of, load, load_error, make_link, new_loader }
+
+with layers
+
+fn write_top(line: Str) { layers.fake_folder("config", [("top.conf", "{line}\n")]) }
+
+// Each of these files adds its own name to the list `seen`.
+fn write_fragments(folder: Str, names: [Str]) {
+  for name in names {
+    layers.fake_folder("config/{folder}", [(name, "seen += [\"{name}\"]\n")])
+  }
+}
+
+// Loads a top file with this line, and returns the fragments that were seen, or else the error.
+fn outcome(line: Str) -> Text {
+  write_top("seen = []\n{line}")
+  load("top.conf").list("seen").join(" ") catch error { "{error}" }
+}
+
+test "matches are included in byte order, each one level below the pattern's file" {
+  write_top("port = 80\ninclude conf.d/*.conf\nadmins += [top]")
+  layers.fake_folder("config/conf.d", [
+    ("a.conf", "admins += [a]\n"),
+    ("9-web.conf", "port = 9\n"),
+    ("10-db.conf", "port = 10\nadmins += [db]\n"),
+    ("Z.conf", "admins += [Z]\n"),
+    (".a.conf", "port = 1\n"),
+    ("a.conf~", "port = 1\n"),
+    ("b.CONF", "port = 1\n"),
+  ])
+
+  var loader = new_loader()
+  config = loader.load("top.conf", depth_limit: 1)
+  expect config.int("port") == 9 and config.list("admins") == ["db", "Z", "a", "top"]
+  expect history_of(config, "port")
+    == ["top.conf:1", "top.conf:2 -> conf.d/10-db.conf:1", "top.conf:2 -> conf.d/9-web.conf:1"]
+
+  message = "{loader.load("top.conf", depth_limit: 0).keys()}" catch error { "{error}" }
+  expect message == "top.conf:2: including conf.d/10-db.conf would pass the depth limit of 0"
+}
+
+test "only a star is special, and having no match is fine" {
+  (pattern, seen) = each(
+    ("d/*", "a a? aa ab aba"),
+    ("d/a*a", "aa aba"),
+    (`"d/*b*"`, "ab aba"),
+    ("d/a?*", "a?"),
+    ("d/.*", ".a"),
+    ("./x/..//d/*.conf", ""),
+  )
+
+  write_fragments("d", [".a", "a", "a?", "aa", "ab", "aba"])
+  expect outcome("{each("include", "include_if_exists")} {pattern}") == seen
+}
+
+test "a star in the top file's name, a folder's or a match's is an ordinary character" {
+  write_fragments("d*", ["a*", "ab"])
+  layers.fake_folder("config/d*", [("t*", "include ab\ninclude a*"), ("top", "seen = [wrong]")])
+  expect load("d*/t*").list("seen") == ["ab", "a*", "ab"]
+}
+
+test "a pattern's folder has to be there, unless it's optional" {
+  write_top("include gone/*.conf")
+  expect "{load_error("top.conf")}" == "top.conf:1: can't read gone: no such file or folder"
+  expect outcome("include_if_exists {each("gone", "gone/deeper")}/*.conf") == ""
+}
+
+test "a folder that can't be listed is an error, even if it's optional" {
+  write_fragments("private", ["a"])
+  Fs.denied = ["config/private"]
+  make_link("broken", "gone")
+  (folder, problem) = each(
+    ("private", layers.Problem.unreadable("private", :denied)),
+    ("top.conf", :unreadable("top.conf", :not_folder)),
+    ("broken", :unreadable("broken", :missing)),
+    ("broken/d", :unreadable("broken/d", :missing)),
+  )
+
+  expect outcome("{each("include", "include_if_exists")} {folder}/*") == "top.conf:2: {problem}"
+}
+
+test "so is a match that's a folder or a broken link" {
+  word = each("include", "include_if_exists")
+  write_fragments("d", ["a", "b1/inner"])
+  make_link("d/b2", "gone")
+  expect outcome("{word} d/*1") == "top.conf:2: {layers.Problem.unreadable("d/b1", :is_folder)}"
+  expect outcome("{word} d/*2") == "top.conf:2: can't read d/b2: no such file or folder"
+}
+
+test "so is a match that's removed once it has been listed" {
+  write_fragments("d", ["a"])
+  Fs.list.answer_next(:ok(["a", "b"]))
+  expect outcome("{each("include", "include_if_exists")} d/*")
+    == "top.conf:2: can't read d/b: no such file or folder"
+}
+
+test "a match's own patterns come before the next match" {
+  layers.fake_folder("config/d", [("a", "include ../e/*\ninclude ../e/y*"), ("b", "seen += [b]")])
+  write_fragments("e", ["x", "y"])
+  expect outcome("include d/*\ninclude e/x*") == "x y y b x"
+}
+
+test "a pattern that matches its own file is a cycle" {
+  write_top("include d/*.conf")
+  layers.fake_folder("config/d", [
+    ("a.conf", "n = 1\n"),
+    ("b.conf", "{each("include", "include_if_exists")} *.conf\n"),
+  ])
+
+  expect "{load_error("top.conf")}"
+    == "top.conf:1 -> d/b.conf:1: include cycle: d/b.conf:1 -> d/b.conf"
+}
+
+test "every name in a listing counts toward the size limit, before any match is read" {
+  write_top("include d/*.conf")
+  layers.fake_folder("config/d", [("a.conf", "n += [x]\n"), ("README", "#".repeat(100))])
+  var loader = new_loader()
+  expect loader.load("top.conf", size_limit: 40).list("n") == ["x"]
+
+  (limit, name) = each((39, "d/a.conf"), (31, "d/a.conf"), (30, "d"))
+  message = "{loader.load("top.conf", size_limit: limit).keys()}" catch error { "{error}" }
+  expect message == "top.conf:1: reading {name} would pass the size limit of {limit} bytes"
+}
+
+test "a folder counts each time that it's listed, even with no match" {
+  write_top("include d/x*\ninclude d/x*")
+  write_fragments("d", [".é"])
+  var loader = new_loader()
+  expect loader.load("top.conf", size_limit: 34).keys().is_empty()
+  expect loader.load("top.conf", size_limit: 33) fails layers.Error {
+    problem: :too_large("d", 33),
+    chain: [Place { file: "top.conf", line: 2 }],
+  }
+}
+
+test "no folder outside the root is listed, even if the marked call allowed it or its files" {
+  layers.fake_folder("/etc/fleet", [("tls.conf", "tls = on\n")])
+  (folder, problem) = each(
+    ("/etc/fleet", layers.Problem.outside_root("/etc/fleet")),
+    ("../gone", :outside_root("../gone")),
+    ("sys", :link_refused("sys")),
+    ("sys/gone", :link_refused("sys/gone")),
+  )
+
+  write_top("{each("include", "include_if_exists")} {folder}/*.conf")
+  make_link("sys", "/etc/fleet")
+  var loader = new_loader()
+  loader.allow_outside("{folder}/tls.conf", grants.readable("/etc/fleet/tls.conf"))
+  loader.allow_outside(folder, grants.readable("/etc/fleet"))
+  expect loader.load("top.conf") fails layers.Error {
+    problem,
+    chain: [Place { file: "top.conf", line: 1 }],
+  }
+
+  expect Fs.list never returned :ok(_)
+}
+
+test "a match that's a link out of the root needs the marked call for its own name" {
+  layers.fake_folder("/etc/fleet", [("tls.conf", "tls = on\n")])
+  write_top("include conf.d/*.conf")
+  io.make_folders("config/conf.d")
+  make_link("conf.d/tls.conf", "/etc/fleet/tls.conf")
+  var loader = new_loader()
+  loader.allow_outside("/etc/fleet/tls.conf", grants.readable("/etc/fleet/tls.conf"))
+  expect loader.load("top.conf") fails layers.Error {
+    problem: :link_refused("conf.d/tls.conf"),
+    ..,
+  }
+
+  loader.allow_outside("conf.d/tls.conf", grants.readable("/etc/fleet/tls.conf"))
+  expect loader.load("top.conf").text("tls") == "on"
+}
+
+test "a restricted root only lists its own folder, and only the names that it allows" {
+  write_fragments(".", ["a1", "a2", "d/a"])
+  var loader = layers.Loader.new(grants.readable_files("./config", ["top.conf", "a2", "d/a"], 100))
+  write_top("include a*")
+  expect loader.load("top.conf").list("seen") == ["a2"]
+
+  write_top("include_if_exists d/*")
+  expect loader.load("top.conf") fails layers.Error { problem: :unreadable("d", :denied), .. }
+}
