@@ -14,6 +14,7 @@ import ./src/names
 import ./src/origins
 import ./src/outcomes { is_merged_from, is_refused_for }
 import ./src/pasting { Snapshot, has_read_from, in_load }
+import ./src/sources
 import ./src/values
 
 pub type Config = merging.Config
@@ -24,6 +25,8 @@ pub type Value = values.Value
 pub type Change = values.Change
 pub type Origin = origins.Origin
 pub type Place = origins.Place
+pub type Source = sources.Source
+pub type SourceKind = sources.SourceKind
 pub type Error = errors.Error
 pub type Problem = errors.Problem
 
@@ -57,7 +60,7 @@ pub restricted fn Loader.allow_outside(edit self, path: Str, take file: grants.R
 //
 // The top file has depth 0, and a file that it includes has depth 1. No file is read at a depth
 // greater than `depth_limit`. The files may have `size_limit` bytes in all, and one counts each
-// time that it's included.
+// time that it's included. So do the names in a folder, each time that a pattern lists it.
 pub fn Loader.load(
   edit self,
   top: Str,
@@ -85,7 +88,8 @@ pub fn Loader.load(
     }
   }
 
-  assignments = includes.expand(edit @files, names.from_root(top), depth_limit, size_limit)
+  (assignments, picked_up) =
+    includes.expand(edit @files, names.from_root(top), depth_limit, size_limit)
   proof outcomes.clashes_agree(assignments)
-  merging.merge(assignments)
+  merging.merge(assignments, picked_up)
 }

@@ -11,6 +11,7 @@ data Options {
   keys: List<Text>,                                // the keys to explain, or else all of them
   depth_limit: Size = layers.default_depth_limit,  // how deep includes may go
   size_limit: Size = layers.default_size_limit,    // how many bytes the files may have in all
+  sources: Bool,                                   // list what was picked up instead
 }
 
 Options is cli.Cli { root as "ROOT", top as "TOP", keys as "KEY" }
@@ -22,6 +23,11 @@ fn main() -> u8 {
   config = loader.load(options.top, options.depth_limit, options.size_limit) catch error {
     io.print_error("{error}")
     return 1
+  }
+
+  if options.sources {
+    for source in config.sources { Console.print("{source}") }
+    return 0
   }
 
   keys = if options.keys.is_empty() { config.keys() } else { options.keys }

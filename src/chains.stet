@@ -4,10 +4,11 @@ import ./errors { Problem }
 import ./files { FileId, Files, bytes_read }
 import ./names { Name }
 import ./origins { Origin, Place, chain_to, includes_in }
-import ./patterns { Pattern }
 import ./pasting {
   Finding, Snapshot, Step, as_limited, as_what, has_read_from, in_file, in_line, in_lines, places,
 }
+import ./patterns { Pattern }
+import ./sources { Source }
 
 pub type Chain {
   pub readonly depth_limit: Size,
@@ -66,7 +67,7 @@ pub fn Chain.new(depth_limit: Size, size_limit: Size) -> Chain {
 
 // Opens a file, whose lines then come before the rest of the current file's. The top file has depth
 // 0, so the new file's depth is the number that are open.
-pub fn Chain.enter(edit self, edit files: Files, take name: Name) fails Problem {
+pub fn Chain.enter(edit self, edit files: Files, take name: Name) -> Source fails Problem {
   claim @depth_limit == old @depth_limit and @size_limit == old @size_limit
   claim before Files.read { old @open.size <= old @depth_limit }
   claim bytes_read() + @bytes_left == old @bytes_left
@@ -144,18 +145,20 @@ pub fn Chain.enter(edit self, edit files: Files, take name: Name) fails Problem 
   lines = contents.lines().map(line => copy line)
   included_by = @open.last().map(parent => Frozen.of(parent.origin()))
   @open.push(OpenFile { id, name, label, lines, lines_read: 0, included_by })
+  Source { kind: :read, name: label, included_by }
 }
 
 // Lists a folder for the current line's pattern, whose matches then come before the next line.
+// Returns false if there are none.
 pub fn Chain.find_matches(
   edit self,
   edit files: Files,
   take folder: Name,
   pattern: Pattern,
   is_optional: Bool,
-) fails Problem {
+) -> Bool fails Problem {
   listed = files.list(folder) else {
-    if is_optional { return }
+    if is_optional { return false }
     fail :unreadable("{folder}", :missing)
   }
 
@@ -164,7 +167,10 @@ pub fn Chain.find_matches(
   @bytes_left -= size
 
   edit file = @open.last() else panic("the line's file is still open")
-  file.matches = Matches { folder, names: pattern.select(listed), taken: 0 }
+  names = pattern.select(listed)
+  has_matches = not names.is_empty()
+  file.matches = Matches { folder, names, taken: 0 }
+  has_matches
 }
 
 // A file stays open until the call after its last line or match, which may have led to another

@@ -43,6 +43,9 @@ pub fn Config.explain(self, key: Str) -> Text {
   report
 }
 
+// Returns a line for each of `sources`. It shows no values.
+pub fn Config.explain_sources(self) -> Text { @sources.map(source => "{source}").join("\n") }
+
 fn describe(assignment: Assignment) -> Text {
   action = match assignment.change {
     :set(value) => "set it to {write_value(value)}"

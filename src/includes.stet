@@ -1,6 +1,7 @@
-// Follows a top file's includes, and lists the assignments in the order in which they're met.
+// Follows a top file's includes, and lists the assignments and sources in the order in which
+// they're met.
 import grants
-import ./chains { Chain, Written, was_read }
+import ./chains { Chain, Line, Written, was_read }
 import ./errors { Error, Problem, error_at }
 import ./files { Files, bytes_read }
 import ./merging { Assignment }
@@ -8,15 +9,20 @@ import ./names { Name }
 import ./origins { includes_in }
 import ./pasting { Snapshot, as_findings, has_read_from, in_load, stops_at }
 import ./patterns { pattern_in }
+import ./sources { Source, SourceKind }
 import ./syntax
 
-pub fn expand(edit files: Files, top: Name, depth_limit: Size, size_limit: Size) -> List<Assignment>
-    fails Error {
+pub fn expand(
+  edit files: Files,
+  top: Name,
+  depth_limit: Size,
+  size_limit: Size,
+) -> (List<Assignment>, List<Source>) fails Error {
   // Every read is held to the caller's limit, and no value comes from below it.
   claim never uses Files.read except [Chain.enter]
   claim before Chain.enter(entered) { entered.depth_limit == depth_limit }
   claim if succeeds {
-    every assignment in result {
+    every assignment in result.0 {
       includes_in(assignment.origin.included_by).size <= depth_limit
     }
   }
@@ -30,7 +36,7 @@ pub fn expand(edit files: Files, top: Name, depth_limit: Size, size_limit: Size)
   claim every disk: Snapshot {
     if has_read_from(disk) {
       found = in_load(disk, top, depth_limit, size_limit)
-      if succeeds { as_findings(result) == found } else { fails error and stops_at(found, error) }
+      if succeeds { as_findings(result.0) == found } else { fails error and stops_at(found, error) }
     }
   }
 
@@ -39,13 +45,13 @@ pub fn expand(edit files: Files, top: Name, depth_limit: Size, size_limit: Size)
   claim if succeeds {
     every line: Written {
       if was_read(line) and assigns(line) {
-        any assignment in result { says(line, assignment) }
+        any assignment in result.0 { says(line, assignment) }
       }
     }
   }
 
   claim if succeeds {
-    every assignment in result {
+    every assignment in result.0 {
       any line: Written { was_read(line) and says(line, assignment) }
     }
   }
@@ -55,8 +61,9 @@ pub fn expand(edit files: Files, top: Name, depth_limit: Size, size_limit: Size)
   claim Chain.next.calls.size <= size_limit + 1
 
   var chain = Chain.new(depth_limit, size_limit), assignments = List<Assignment>()
-  spec var sources: [Written] = []  // the line of each assignment
-  chain.enter(edit files, top) catch problem { fail Error { problem, chain: [] } }
+  spec var written_as: [Written] = []  // the line of each assignment
+  var sources = List<Source>()
+  sources.push(chain.enter(edit files, top) catch problem { fail Error { problem, chain: [] } })
 
   while chain.next() is some(next) {
     invariant Chain.next.calls.size + chain.work_left() <= size_limit
@@ -66,13 +73,13 @@ pub fn expand(edit files: Files, top: Name, depth_limit: Size, size_limit: Size)
 
     invariant every written: Written {
       if was_read(written) and assigns(written) {
-        chain.has_unread(written) or sources.has(written)
+        chain.has_unread(written) or written_as.has(written)
       }
     }
 
-    invariant every source in sources { was_read(source) }
-    invariant sources.size == assignments.size
-    invariant every at, source in sources { says(source, assignments[at]) }
+    invariant every written in written_as { was_read(written) }
+    invariant written_as.size == assignments.size
+    invariant every at, written in written_as { says(written, assignments[at]) }
     invariant chain.depth_limit == depth_limit and chain.size_limit == size_limit
     invariant bytes_read() + chain.bytes_left == size_limit
     invariant every disk: Snapshot {
@@ -86,7 +93,7 @@ pub fn expand(edit files: Files, top: Name, depth_limit: Size, size_limit: Size)
     line = match next {
       :line(line) => line
       :matched(name, origin) => {
-        chain.enter(edit files, name) catch problem { fail error_at(origin, problem) }
+        sources.push(chain.enter(edit files, name) catch problem { fail error_at(origin, problem) })
         continue
       }
     }
@@ -99,39 +106,52 @@ pub fn expand(edit files: Files, top: Name, depth_limit: Size, size_limit: Size)
     match statement {
       :blank => {}
       :assign(key, change) => {
-        spec sources = sources + [line.written()]
+        spec written_as = written_as + [line.written()]
         assignments.push(Assignment { key, change, origin: line.origin })
       }
       :include(path) | :include_if_exists(path) => {
         is_optional = statement is :include_if_exists(_)
-        include(edit chain, edit files, line.file, path, is_optional) catch problem {
+        found = include(edit chain, edit files, line, path, is_optional) catch problem {
           fail error_at(line.origin, problem)
         }
+
+        if found is some(source) { sources.push(source) }
       }
     }
   }
 
-  // Nothing is unread now, so each line that assigns is the source of some assignment.
+  // Nothing is unread now, so each line that assigns is the line of some assignment.
   prove every line: Written {
-    if was_read(line) and assigns(line) { sources.has(line) }
+    if was_read(line) and assigns(line) { written_as.has(line) }
   }
 
-  prove every source in sources {
-    any assignment in assignments { says(source, assignment) }
+  prove every line in written_as {
+    any assignment in assignments { says(line, assignment) }
   }
 
-  assignments
+  (assignments, sources)
 }
 
-// Acts on an include of `path` in `file`, which is the chain's current file.
-fn include(edit chain: Chain, edit files: Files, file: Name, path: Str, is_optional: Bool)
-    fails Problem {
-  name = file.beside(path)
-  if pattern_in(path) is some(pattern) {
-    chain.find_matches(edit files, name.folder(), pattern, is_optional)
-  } else if not (is_optional and files.is_absent(name)) {
-    chain.enter(edit files, name)
+// Acts on an include of `path` in the chain's current line, and returns what that picked up. A
+// pattern with matches picks up nothing itself, since they're still to come.
+fn include(
+  edit chain: Chain,
+  edit files: Files,
+  line: Line,
+  path: Str,
+  is_optional: Bool,
+) -> Source? fails Problem {
+  name = line.file.beside(path)
+  kind: SourceKind = if pattern_in(path) is some(pattern) {
+    if chain.find_matches(edit files, name.folder(), pattern, is_optional) { return none }
+    :unmatched
+  } else if is_optional and files.is_absent(name) {
+    :absent
+  } else {
+    return chain.enter(edit files, name)
   }
+
+  Source { kind, name: "{name}", included_by: Frozen.of(line.origin) }
 }
 
 spec fn says(line: Written, assignment: Assignment) -> Bool {

@@ -3,6 +3,7 @@ part explaining, getters
 
 import ./errors { Error, error_at }
 import ./origins { Origin, Place, chain_to }
+import ./sources { Source }
 import ./syntax { write_value }
 import ./values { Change, Value }
 
@@ -24,7 +25,13 @@ pub fn Setting.origin(self) -> Origin {
   @history[@history.size - 1].origin
 }
 
-pub type Config { settings: Map<Text, Setting> }
+pub type Config {
+  settings: Map<Text, Setting>,
+
+  // Each file that was read, each optional file that was absent and each pattern that matched
+  // nothing, in the order in which they were met.
+  pub readonly sources: List<Source>,
+}
 
 pub fn Config.get(self, key: Str) -> read Setting? { @settings.get(key) }
 
@@ -35,8 +42,9 @@ pub fn Config.keys(self) -> List<Text> {
   @settings.keys()
 }
 
-pub fn merge(assignments: [Assignment]) -> Config fails Error {
+pub fn merge(assignments: [Assignment], take sources: List<Source>) -> Config fails Error {
   claim terminates
+  claim if succeeds { identical(result.sources, old sources) }
   claim if succeeds { records(result, assignments) }
   claim fails == any at in 0..assignments.size { extends_text(assignments[..at], assignments[at]) }
 
@@ -58,7 +66,7 @@ pub fn merge(assignments: [Assignment]) -> Config fails Error {
     }
   }
 
-  var config = Config { settings: Map() }
+  var config = Config { settings: Map(), sources }
   for at, assignment in assignments {
     invariant records(config, assignments[..at])
     invariant every i in 0..at { not extends_text(assignments[..i], assignments[i]) }

@@ -5,7 +5,7 @@ fn merge_lines(changes: [(Text, Change)]) -> Config {
     assignments.push(Assignment { key, change, origin: Origin { file: "a.conf", line: index + 1 } })
   }
 
-  merge(assignments)
+  merge(assignments, [])
 }
 
 test "the last line to set a key wins, and the earlier ones are remembered" {

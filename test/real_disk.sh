@@ -28,6 +28,12 @@ check 0 'port = 8081
   env/prod.conf:2 set it to 8080 (included by hosts/web1.conf:1)
   hosts/web1.conf:2 set it to 8081' hosts/web1.conf port
 
+check 0 'read hosts/web1.conf
+read env/prod.conf (included by hosts/web1.conf:1)
+read base.conf (included by hosts/web1.conf:1 -> env/prod.conf:1)
+read shared/logging.conf (included by hosts/web1.conf:1 -> env/prod.conf:1 -> base.conf:5)' \
+  hosts/web1.conf --sources
+
 echo 'key = secret' > private.conf
 ln -s ../private.conf config/relative
 ln -s "$work/private.conf" config/absolute

@@ -22,13 +22,15 @@ table Piece | exact: Str | shown: Str {
 
 type Pieces = List<Piece> where it.size <= 6
 
-// All that can be said about the files in a folder: each problem, an origin and an explanation.
+// All that can be said about the files in a folder: each problem, an origin, an explanation and
+// what was picked up.
 fn words_about(folder: Str) -> List<Text> {
   layers.fake_folder("config/{folder}", [
     ("top", "include base\nport = 81"),
     ("base", "port = 80"),
     ("loop", "include loop"),
     ("bad", "port"),
+    ("optional", "include_if_exists gone\ninclude gone*\ninclude bas*"),
     ("clash", "include base\nport += [81]"),
   ])
 
@@ -49,6 +51,7 @@ fn words_about(folder: Str) -> List<Text> {
 
   errors.flat_map(error => ["{error}", "{error.problem}"])
     + ["{origin}", "{origin.place()}", config.explain("port")]
+    + [load("{folder}/optional").explain_sources()]
 }
 
 test "any name is worded as an ordinary one is, with its line breaks escaped" (pieces: Pieces) {

@@ -1,0 +1,27 @@
+// What a load picked up, and what it looked for in vain.
+import ./origins { Origin, Place, describe_file, includes_in }
+
+pub table SourceKind | words: Str {
+  read               | "read"
+  absent             | "no file"       // an optional file
+  unmatched          | "no match for"  // a pattern, even if its optional folder is absent
+}
+
+// The name is from the root. Only the top file has no include that led to it.
+pub data Source { kind: SourceKind, name: Text, included_by: Frozen<Origin>? = none }
+
+// Returns the includes that led here, starting in the top file.
+pub fn Source.chain(self) -> List<Place> {
+  claim result == includes_in(@included_by)
+
+  include = @included_by else return []
+  include.chain()
+}
+
+Source is Shown {
+  fn text(self) -> Text {
+    line = "{@kind.words} {describe_file(@name)}"
+    include = @included_by else return line
+    "{line} (included by {include.value})"
+  }
+}
