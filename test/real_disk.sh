@@ -56,6 +56,43 @@ for path in pipe pipe-link; do
   check 1 "can't read $path: it's a pipe, a socket or a device that can't be used here" $path
 done
 
+# This is how a mounted volume is often laid out.
+mkdir -p config/conf.d/..v1
+echo 'db = main' > config/conf.d/..v1/db.conf
+ln -s ..v1 config/conf.d/..data
+ln -s ..data/db.conf config/conf.d/db.conf
+echo 'include conf.d/*' > config/top.conf
+check 0 'db = main
+  conf.d/db.conf:1 set it to main (included by top.conf:1)' top.conf db
+
+echo 'include_if_exists conf.d/..data/gone/web1.conf' > config/a.conf
+check 0 'read a.conf
+no file conf.d/..data/gone/web1.conf (included by a.conf:1)' a.conf --sources
+
+rm -r config/conf.d/..v1
+check 1 "a.conf:1: can't read conf.d/..data/gone/web1.conf: no such file or folder" a.conf
+for path in 'conf.d/*' conf.d/db.conf; do
+  echo "include_if_exists $path" > config/a.conf
+  check 1 "a.conf:1: can't read conf.d/db.conf: no such file or folder" a.conf
+done
+
+echo 'include_if_exists parent/*.conf' > config/a.conf
+check 1 'a.conf:1: parent goes through a link that leaves the root, or to a file that may not be read' a.conf
+
+mkdir config/many
+awk 'BEGIN {
+  for (n = 10000; n < 20000; n++) {
+    file = "config/many/" n ".conf"
+    print "all += [" n "]" > file
+    close(file)
+  }
+}'
+echo 'include many/*.conf' > config/a.conf
+started=$(date +%s)
+./why config a.conf all > explained
+test $(($(date +%s) - started)) -le 5
+test "$(head -n 1 explained)" = "all = [$(seq -s ', ' 10000 19999)]"
+
 awk 'BEGIN { for (n = 1; n <= 500000; n++) print "key" n " = " n "\nall += [" n "]" }' > config/long.conf
 check 0 'key500000 = 500000
   long.conf:999999 set it to 500000' long.conf key500000 --size-limit 20000000

@@ -96,3 +96,24 @@ fn is_attacked_at(turn: Int) -> Bool {
     Fs.was_swapped()
   }
 }
+
+test "nor can one that's swapped in for a pattern's folder or a match" {
+  var turn = 0
+  while is_listing_attacked_at(turn) { turn += 1 }
+  expect turn >= 42  // There are seven lookups, and six ways to swap a name at each.
+}
+
+fn is_listing_attacked_at(turn: Int) -> Bool {
+  with Fs, Disk, FileInfo, FileControl = FakeDisk.new() {
+    layers.fake_folder("config", [("a.conf", "include_if_exists env/*"), ("env/b.conf", "")])
+    Fs.simulate_swap_attack("config", turn)
+    _ = load("a.conf") catch _ {}
+
+    // Only our folder was listed, or else the attacker's own empty one.
+    for call in Fs.list.calls {
+      if call.result is some(:ok(names)) { expect names == ["b.conf"] or names.is_empty() }
+    }
+
+    Fs.was_swapped()
+  }
+}

@@ -28,6 +28,46 @@ table Name    | path: Str          | file: File? {
   link_out    | "out.conf"         | some(:private)
   escape      | "../private.conf"  | some(:private)
   gone        | "gone.conf"        | none
+  twin        | "env/twin.conf"    | some(:env)
+  broken      | "void.conf"        | none
+}
+
+// Each pattern that an include can have, and the folder that it lists.
+table Pattern | path: Str     | folder: Str {
+  every_conf  | "*.conf"      | "."
+  base        | "b*"          | "."
+  link_out    | "o*f"         | "."
+  broken      | "*void*"      | "."
+  nothing     | "*.local"     | "."
+  env         | "env/*.conf"  | "env"
+  host        | "env/eu/*"    | "env/eu"
+  folder_link | "mirror/p*"   | "mirror"
+  gone        | "gone/*"      | "gone"
+  under_link  | "void.conf/*" | "void.conf"
+  escape      | "../*.conf"   | "../"
+}
+
+fn Pattern.matches(self) -> List<Name> {
+  match self {
+    :every_conf => [:base, :hard_link, :link, :link_out, :top, :broken]
+    :base => [:base]
+    :link_out => [:link_out]
+    :broken => [:broken]
+    :env => [:env, :twin]
+    :host => [:host]
+    :folder_link => [:folder_link]
+    :nothing | :gone | :under_link | :escape => []
+  }
+}
+
+// Each name in the pattern's folder, followed by one more byte.
+fn Pattern.listing(self) -> Str? {
+  match @folder {
+    "." => "base.conf env hard.conf link.conf mirror out.conf top.conf void.conf "
+    "env" | "mirror" => "eu prod.conf twin.conf "
+    "env/eu" => "web1.conf "
+    else => none
+  }
 }
 
 table Word | spelling: Str | meaning: Str {
@@ -43,6 +83,8 @@ type Words = List<Word> where it.size <= 2
 
 type Line =
   | include(Name)
+  | include_if_exists(Name)
+  | include_matches(Pattern, is_optional: Bool)
   | set_text(Key, Word)
   | set_list(Key, Words)
   | extend(Key, Words)
@@ -77,6 +119,9 @@ fn Folder.lines_of(self, file: File) -> List<Line> {
 fn Folder.contents_of(self, file: File) -> Text {
   written = @lines_of(file).map(line => match line {
     :include(name) => "include {file.way_to_root}{name.path}"
+    :include_if_exists(name) => "include_if_exists {file.way_to_root}{name.path}"
+    :include_matches(pattern, false) => "include {file.way_to_root}{pattern.path}"
+    :include_matches(pattern, true) => "include_if_exists {file.way_to_root}{pattern.path}"
     :set_text(key, word) => "{key} = {word.spelling}"
     :set_list(key, words) => "{key} = [{words.map(word => word.spelling).join(", ")}]"
     :extend(key, words) => "{key} += [{words.map(word => word.spelling).join(",")}]"
@@ -97,10 +142,14 @@ fn write(folder: Folder) {
   file_details.make_symlink("base.conf", "config/link.conf")
   file_details.make_symlink("env", "config/mirror")
   file_details.make_symlink("../private.conf", "config/out.conf")
+  file_details.make_symlink("prod.conf", "config/env/twin.conf")
+  file_details.make_symlink("gone.conf", "config/void.conf")
 }
 
-// What a load comes to: all that's known of each key, in order, or else the error.
-type Outcome = loaded(List<Entry>) | refused(layers.Error)
+// What a load comes to: all that's known of each key and all that was picked up, in order, or else
+// the error.
+type Outcome = loaded(List<Entry>, List<Source>) | refused(layers.Error)
+type Source = (layers.SourceKind, Text, Chain)
 
 // Each item is a text and its chain, and the history has each assignment's chain.
 data Entry { key: Text, value: layers.Value, items: List<(Text, Chain)>?, history: List<Chain> }
@@ -116,8 +165,34 @@ fn refusal(steps: [Step], take problem: layers.Problem) -> layers.Error {
   layers.Error { problem, chain: chain_of(steps) }
 }
 
-// The size of each file that a load has read, and the most that they may add up to.
-data Meter { sizes: List<Int> = [], limit: Size = 4_000_000 }
+// The size of each file and listing that a load has read, the most that they may add up to, and
+// what it has picked up.
+data Meter { sizes: List<Int> = [], limit: Size = 4_000_000, sources: List<Source> = [] }
+
+fn Meter.add(edit self, steps: [Step], name: Str, size: Int) {
+  @sizes.push(size)
+  if @sizes.sum() > @limit { fail refusal(steps, :too_large(name, @limit)) }
+}
+
+// Returns the names that a pattern stands for.
+fn matches_of(pattern: Pattern, is_optional: Bool, steps: [Step], edit meter: Meter) -> List<Name> {
+  if steps.last()?.name == :escape {
+    fail refusal(steps, :outside_root("../{pattern.folder.trim_suffix(".")}"))
+  }
+
+  if pattern == :escape { fail refusal(steps, :outside_root(pattern.folder)) }
+  if pattern.listing() is some(listing) {
+    meter.add(steps, pattern.folder, listing.size)
+  } else if not (is_optional and pattern == :gone) {
+    fail refusal(steps, :unreadable(pattern.folder, :missing))
+  }
+
+  if pattern.matches().is_empty() {
+    meter.sources.push((:unmatched, pattern.path, chain_of(steps)))
+  }
+
+  pattern.matches()
+}
 
 // Pastes each included file in the place of its include.
 fn paste(
@@ -141,14 +216,22 @@ fn paste(
 
   if steps.size > limit { fail refusal(steps, :too_deep(name.path, limit)) }
 
-  meter.sizes.push(folder.contents_of(file).size)
-  if meter.sizes.sum() > meter.limit { fail refusal(steps, :too_large(name.path, meter.limit)) }
+  meter.add(steps, name.path, folder.contents_of(file).size)
+  meter.sources.push((:read, name.path, chain_of(steps)))
 
   var pasted = List<(Line, Chain)>()
   for index, line in folder.lines_of(file) {
     here = copy steps + [Step { name, line: index + 1 }]
     match line {
-      :include(other) => pasted.append(paste(folder, other, here, limit, edit meter))
+      :include_if_exists(:gone) if name != :escape =>
+        meter.sources.push((:absent, "gone.conf", chain_of(here)))
+      :include(other) | :include_if_exists(other) =>
+        pasted.append(paste(folder, other, here, limit, edit meter))
+      :include_matches(pattern, is_optional) => {
+        for other in matches_of(pattern, is_optional, here, edit meter) {
+          pasted.append(paste(folder, other, here, limit, edit meter))
+        }
+      }
       :malformed => fail refusal(here, :malformed("the list isn't closed on this line"))
       else => pasted.push((line, chain_of(here)))
     }
@@ -188,7 +271,7 @@ fn model(folder: Folder, limit: Int, size_limit: Size = 4_000_000) -> Outcome {
     entry.history.push(chain)
   }
 
-  :loaded(entries.values())
+  :loaded(entries.values(), meter.sources)
 }
 
 fn items_of(words: [Word], chain: Chain) -> List<(Text, Chain)> {
@@ -206,7 +289,7 @@ fn actual(folder: Folder, limit: Limit, size_limit: Size = 4_000_000) -> Outcome
   }
 
   config = loader.load("top.conf", limit, size_limit) catch error { return :refused(error) }
-  :loaded(config.keys().map(key => {
+  entries = config.keys().map(key => {
     setting = config.get(key) else panic("it's listed")
     Entry {
       key,
@@ -214,7 +297,9 @@ fn actual(folder: Folder, limit: Limit, size_limit: Size = 4_000_000) -> Outcome
       items: setting.items().map(items => items.map(item => (item.text, item.origin.chain()))),
       history: setting.history.map(assignment => assignment.origin.chain()),
     }
-  }))
+  })
+
+  :loaded(entries, config.sources.map(source => (source.kind, source.name, source.chain())))
 }
 
 test "any folder loads as the model says" (folder: Folder, limit: Limit) {
@@ -261,10 +346,16 @@ fn made_sound(folder: Folder) -> Folder {
   }
 }
 
+fn comes_after(name: Name, file: File) -> Bool { Int(file) < Int(name.file else :top) }
+
 // Puts `next` in the place of each line that could stop a load.
 fn descending(lines: [Line], file: File, next: Line) -> List<Line> {
   var sound = lines.map(line => match line {
-    :include(name) if not Int(file) < Int(name.file else :top) => next
+    :include_if_exists(:gone) | :include_matches(:gone, true) => line
+    :include(name) | :include_if_exists(name) if not comes_after(name, file) => next
+    :include_matches(pattern, _) if pattern.listing() is none => next
+    :include_matches(pattern, _) if not pattern.matches().all(name => comes_after(name, file)) =>
+      next
     :malformed => next
     else => line
   })
@@ -306,4 +397,31 @@ test "every two names load as the model says, whichever of them are allowed" {
 
   write(folder)
   for limit in 0..=2 { expect actual(folder, limit) == model(folder, limit) }
+}
+
+test "every pattern and optional include loads as the model says, in every file" {
+  line = if each(true, false) {
+    Line.include_if_exists(each(Name.all))
+  } else {
+    :include_matches(each(Pattern.all), each(true, false))
+  }
+
+  holder = each(Name.base, :env, :link_out, :escape)
+  lines = List.filled_by(File.all.size, at => {
+    if holder.file == File.all[at] { line } else { :extend(:a, [Word.all[at]]) }
+  })
+
+  is_allowed = each(true, false)
+  folder = Folder {
+    top: [:include(holder), line, :extend(:a, [])],
+    base: [lines[1]],
+    env: [lines[2]],
+    host: [lines[3]],
+    private: [lines[4]],
+    allows_link_out: is_allowed,
+    allows_escape: is_allowed,
+  }
+
+  write(folder)
+  for limit in 1..=2 { expect actual(folder, limit) == model(folder, limit) }
 }

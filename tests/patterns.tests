@@ -1,6 +1,7 @@
 import grants
 import io
 import layers { Place }
+import system
 import ./helpers { history_of, load, load_error, make_link, new_loader }
 
 with layers
@@ -133,6 +134,23 @@ test "a folder counts each time that it's listed, even with no match" {
   expect loader.load("top.conf", size_limit: 33) fails layers.Error {
     problem: :too_large("d", 33),
     chain: [Place { file: "top.conf", line: 2 }],
+  }
+}
+
+test "a name that isn't UTF-8 is ordered and counted by its bytes" {
+  write_top("include d/*")
+  io.make_folders("config/d")
+  files: List<(List<u8>, Text)> = [([0xff], "c"), ([0xc3, 0xa9], "b"), ([0x80], "a")]
+  for (name, item) in files {
+    io.save("config/d/{system.decode_file_name(name)}", "n += [{item}]\n")
+  }
+
+  // The top file has 12 bytes, the listing counts 7, and each match has 9.
+  var loader = new_loader()
+  expect loader.load("top.conf", size_limit: 46).list("n") == ["a", "b", "c"]
+  expect loader.load("top.conf", size_limit: 45) fails layers.Error {
+    problem: :too_large(_, 45),
+    ..,
   }
 }
 
