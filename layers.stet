@@ -13,7 +13,7 @@ import ./src/merging
 import ./src/names
 import ./src/origins
 import ./src/outcomes { is_merged_from, is_refused_for }
-import ./src/pasting { Snapshot, has_read_from, in_load }
+import ./src/pasting { Snapshot, as_picked_up, has_read_from, in_load, picked_up_by }
 import ./src/sources
 import ./src/values
 
@@ -74,7 +74,10 @@ pub fn Loader.load(
   // the disk gave, so it holds however often a file is included, and even if one grows meanwhile.
   claim before grants.Readable.read_text(_, _, max_bytes) { bytes_read() + max_bytes <= size_limit }
 
+  // A listing can't be cut short, so one may pass the limit, but then it's the last.
+  claim before Files.list { bytes_read() <= size_limit }
   claim bytes_read() <= size_limit
+    or (fails Error { problem: :too_large(_, _), .. } and Files.list called)
 
   // The config, or else the error, is the one that the lines of the files call for.
   claim every disk: Snapshot {
@@ -85,6 +88,13 @@ pub fn Loader.load(
       } else {
         fails error and is_refused_for(error, found)
       }
+    }
+  }
+
+  // The config lists just the files that were read or absent, and the patterns with no match.
+  claim every disk: Snapshot {
+    if has_read_from(disk) and succeeds {
+      as_picked_up(result.sources) == picked_up_by(disk, names.from_root(top), depth_limit)
     }
   }
 

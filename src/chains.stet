@@ -5,10 +5,11 @@ import ./files { FileId, Files, bytes_read }
 import ./names { Name }
 import ./origins { Origin, Place, chain_to, includes_in }
 import ./pasting {
-  Finding, Snapshot, Step, as_limited, as_what, has_read_from, in_file, in_line, in_lines, places,
+  Finding, Snapshot, Step, as_limited, as_picked_up, as_what, has_read_from, in_file, in_line,
+  in_lines, in_matches, in_pattern, only_sources, places,
 }
 import ./patterns { Pattern }
-import ./sources { Source }
+import ./sources { Source, SourceKind }
 
 pub type Chain {
   pub readonly depth_limit: Size,
@@ -102,12 +103,10 @@ pub fn Chain.enter(edit self, edit files: Files, take name: Name) -> Source fail
   claim every disk: Snapshot {
     if has_read_from(disk) and (old self).is_on(disk) {
       found = in_file(disk, old name, (old self).steps(), old @depth_limit)
-      expected = (old self).limited(found + (old self).to_come(disk))
       if fails problem {
-        expected.first()
-          == some(Finding { what: as_what(problem), chain: places((old self).steps()) })
+        (old self).is_stopped_by(disk, found, problem)
       } else {
-        @limited(@to_come(disk)) == expected and @is_on(disk)
+        succeeds and @carries_on(old self, disk, found, result)
       }
     }
   }
@@ -145,32 +144,94 @@ pub fn Chain.enter(edit self, edit files: Files, take name: Name) -> Source fail
   lines = contents.lines().map(line => copy line)
   included_by = @open.last().map(parent => Frozen.of(parent.origin()))
   @open.push(OpenFile { id, name, label, lines, lines_read: 0, included_by })
+
+  // The file's size and its source are found first, and then all that's now to come.
+  spec chain = places((old self).steps())
+  prove includes_in(included_by) == chain
+  prove every disk: Snapshot {
+    if has_read_from(disk) and (old self).is_on(disk) {
+      in_file(disk, old name, (old self).steps(), @depth_limit) + (old self).to_come(disk)
+        == [Finding { what: :intake(old name, contents.size), chain }]
+          + [Finding { what: :source(:read, label), chain }]
+          + @to_come(disk)
+    }
+  }
+
   Source { kind: :read, name: label, included_by }
 }
 
-// Lists a folder for the current line's pattern, whose matches then come before the next line.
-// Returns false if there are none.
+// Lists the folder of `name`, whose last part is the current line's `pattern`. The matches then
+// come before the next line. If there are none, it returns the source that says so.
 pub fn Chain.find_matches(
   edit self,
   edit files: Files,
-  take folder: Name,
+  name: Name,
   pattern: Pattern,
   is_optional: Bool,
-) -> Bool fails Problem {
+) -> Source? fails Problem {
+  proved require @is_at_line()
+  claim @depth_limit == old @depth_limit and @size_limit == old @size_limit
+  claim before Files.list { bytes_read() == 0 }
+  claim bytes_read() + @bytes_left == old @bytes_left
+    or (fails :too_large(_, _) and Files.list called)
+
+  claim every disk: Snapshot {
+    if has_read_from(disk) and (old self).is_on(disk) {
+      found = in_pattern(disk, name, pattern, is_optional, (old self).steps(), old @depth_limit)
+      if fails problem {
+        (old self).is_stopped_by(disk, found, problem)
+      } else {
+        succeeds and @carries_on(old self, disk, found, result)
+      }
+    }
+  }
+
+  // The listing has no more matches than bytes.
+  claim if succeeds { @work_left() <= (old self).work_left() }
+  claim every line: Written { @has_unread(line) == (old self).has_unread(line) }
+
+  folder = name.folder()
   listed = files.list(folder) else {
-    if is_optional { return false }
+    if is_optional { return @source(:unmatched, name) }
     fail :unreadable("{folder}", :missing)
   }
 
-  size = listed.sum(name => name.size + 1)
+  size = listed.sum(entry => entry.size + 1)
   if size > @bytes_left { fail :too_large("{folder}", @size_limit) }
   @bytes_left -= size
 
-  edit file = @open.last() else panic("the line's file is still open")
   names = pattern.select(listed)
-  has_matches = not names.is_empty()
-  file.matches = Matches { folder, names, taken: 0 }
-  has_matches
+  if names.is_empty() { return @source(:unmatched, name) }
+  spec listed_folder = folder
+  spec matches = names
+  @open[@open.size - 1].matches = Matches { folder, names, taken: 0 }
+
+  // The listing's size is found first, and then all that's now to come.
+  prove @steps() == (old self).steps()
+  prove every disk: Snapshot {
+    @to_come(disk)
+      == in_matches(disk, listed_folder, matches, 0, @steps(), @depth_limit)
+        + (old self).to_come(disk)
+  }
+
+  prove every disk: Snapshot {
+    if has_read_from(disk) {
+      in_pattern(disk, name, pattern, is_optional, @steps(), @depth_limit)
+          + (old self).to_come(disk)
+        == [Finding { what: :intake(listed_folder, size), chain: places(@steps()) }]
+          + @to_come(disk)
+    }
+  }
+
+  none
+}
+
+// Makes a source that the current line led to.
+pub fn Chain.source(self, kind: SourceKind, name: Name) -> Source {
+  claim result.kind == kind and result.name == name.text()
+  claim includes_in(result.included_by) == places(@steps())
+
+  Source { kind, name: "{name}", included_by: @open.last().map(file => Frozen.of(file.origin())) }
 }
 
 // A file stays open until the call after its last line or match, which may have led to another
@@ -192,24 +253,27 @@ pub fn Chain.next(edit self) -> Next? {
     if (old self).is_on(disk) { @is_on(disk) }
   }
 
-  // No line is skipped or repeated.
+  // No line or match is skipped or repeated.
   claim every disk: Snapshot {
-    (old self).to_come(disk)
-      == if result is some(:line(line)) {
+    (old self).to_come(disk) == match result {
+      some(:line(line)) =>
         in_line(disk, line.file, line.text, @steps(), @depth_limit) + @to_come(disk)
-      } else {
-        []
-      }
+      some(:matched(name, _)) => in_file(disk, name, @steps(), @depth_limit) + @to_come(disk)
+      none => []
+    }
   }
 
-  claim if result is some(:line(line)) { chain_to(line.origin) == places(@steps()) }
+  claim if result is some(:line(line)) {
+    chain_to(line.origin) == places(@steps()) and @is_at_line()
+  }
+
+  claim if result is some(:matched(_, origin)) { chain_to(origin) == places(@steps()) }
 
   claim if result is not none { @work_left() < (old self).work_left() }
 
-  // It takes one unread line, and only returns none when there are no more.
-  claim if result is some(:line(line)) {
-    (old self).has_unread(line.written())
-  } else {
+  // A line that it returns was unread, and it only returns none when there are no more.
+  claim if result is some(:line(line)) { (old self).has_unread(line.written()) }
+  claim if result is none {
     every written: Written { not @has_unread(written) }
   }
 
@@ -277,16 +341,54 @@ pub spec fn Chain.limited(self, found: [Finding]) -> [Finding] {
 spec fn rest_of(disk: Snapshot, open: [OpenFile], limit: Size) -> [Finding] {
   file = open.last() else return []
   above = open[..open.size - 1]
-  in_lines(disk, file.name, file.id, file.lines, file.lines_read, steps_of(above), limit)
+  in_matches_left(disk, file.matches, steps_of(open), limit)
+    + in_lines(disk, file.name, file.id, file.lines, file.lines_read, steps_of(above), limit)
     + rest_of(disk, above, limit)
 }
 
-// Loading ends because this falls with each line, whatever the files hold and even if they change.
-// It's the most lines that could still be read.
+spec fn in_matches_left(disk: Snapshot, matches: Matches?, here: [Step], limit: Size) -> [Finding] {
+  all = matches else return []
+  in_matches(disk, all.folder, all.names, all.taken, here, limit)
+}
+
+spec fn OpenFile.matches_left(self) -> Int {
+  matches = @matches else return 0
+  max(matches.names.size - matches.taken, 0)
+}
+
+// A file is open, and has no matches left over from an earlier line.
+pub spec fn Chain.is_at_line(self) -> Bool {
+  @open.last() is some(file) and file.matches_left() == 0
+}
+
+// An include led from `was` to here, and picked up `source`. All else that's `found` by it is now
+// to come, ahead of what already was.
+pub spec fn Chain.carries_on(
+  self,
+  was: Chain,
+  disk: Snapshot,
+  found: [Finding],
+  source: Source?,
+) -> Bool {
+  all = found + was.to_come(disk)
+  picked_up = if source is some(one) { as_picked_up([one]) } else { [] }
+  @is_on(disk)
+    and @limited(@to_come(disk)) == was.limited(all)
+    and picked_up + only_sources(@to_come(disk)) == only_sources(all)
+}
+
+// The first thing that's `found` by the current line's include is this problem.
+pub spec fn Chain.is_stopped_by(self, disk: Snapshot, found: [Finding], problem: Problem) -> Bool {
+  @limited(found + @to_come(disk)).first()
+    == some(Finding { what: as_what(problem), chain: places(@steps()) })
+}
+
+// Loading ends because this falls with each line or match, whatever the files hold and even if they
+// change. It's the most of those that could still come.
 pub spec fn Chain.work_left(self) -> Int {
   claim result >= 0
 
-  @bytes_left + @open.sum(file => max(file.lines.size - file.lines_read, 0))
+  @bytes_left + @open.sum(file => max(file.lines.size - file.lines_read, 0) + file.matches_left())
 }
 
 // A line as it's written in its file.

@@ -109,6 +109,20 @@ pub fn Files.list(edit self, folder: Name) -> List<List<u8>>? fails Problem {
     identical(handle, old @root) and folder.is_in_root() and below == folder.text()
   }
 
+  // The result is all that the disk listed, and a folder that can be listed is never refused.
+  claim grants.Readable.list_names.calls.size <= 1
+  claim if not folder.is_in_root() { fails :outside_root(_) }
+  claim if folder.is_in_root() { succeeds or grants.Readable.list_names failed _ }
+  claim if succeeds {
+    if result is some(listed) {
+      last grants.Readable.list_names returned names
+        and listed.size == names.size
+        and every at, name in names { listed[at] == system.raw_name_bytes(name) }
+    } else {
+      grants.Readable.list_names failed io.Error { reason: :missing, .. }
+    }
+  }
+
   path = "{folder}"
   if not folder.is_in_root() { fail :outside_root(path) }
   names = @root.list_names(path) catch error {
@@ -240,7 +254,14 @@ spec fn is_id_of(id: FileId, stat: io.Stat) -> Bool {
   stat.kind == :file and id == FileId { device: stat.device, inode: stat.inode }
 }
 
-// All that the disk has handed over so far.
+// All that the disk has handed over so far, from files and from listings.
 pub spec fn bytes_read() -> Int {
   grants.Readable.read_text.calls.sum(call => call.result?.size else 0)
+    + Files.list.calls.sum(call => if call.result is some(some(names)) {
+      listing_size(names)
+    } else {
+      0
+    })
 }
+
+pub spec fn listing_size(names: [List<u8>]) -> Int { names.sum(name => name.size + 1) }

@@ -1,15 +1,18 @@
 // Follows a top file's includes, and lists the assignments and sources in the order in which
 // they're met.
 import grants
-import ./chains { Chain, Line, Written, was_read }
+import ./chains { Chain, Written, was_read }
 import ./errors { Error, Problem, error_at }
 import ./files { Files, bytes_read }
 import ./merging { Assignment }
 import ./names { Name }
 import ./origins { includes_in }
-import ./pasting { Snapshot, as_findings, has_read_from, in_load, stops_at }
+import ./pasting {
+  Snapshot, as_findings, as_picked_up, has_read_from, in_include, in_load, only_sources,
+  picked_up_by, stops_at,
+}
 import ./patterns { pattern_in }
-import ./sources { Source, SourceKind }
+import ./sources { Source }
 import ./syntax
 
 pub fn expand(
@@ -29,7 +32,9 @@ pub fn expand(
 
   // The same goes for the bytes that the disk hands over.
   claim before grants.Readable.read_text(_, _, max_bytes) { bytes_read() + max_bytes <= size_limit }
+  claim before Files.list { bytes_read() <= size_limit }
   claim bytes_read() <= size_limit
+    or (fails Error { problem: :too_large(_, _), .. } and Files.list called)
 
   // The result has every line that sets or extends a key, in order, each with its file, its number
   // and its includes. It only fails if a line is at fault, and then with the first one's chain.
@@ -37,6 +42,13 @@ pub fn expand(
     if has_read_from(disk) {
       found = in_load(disk, top, depth_limit, size_limit)
       if succeeds { as_findings(result.0) == found } else { fails error and stops_at(found, error) }
+    }
+  }
+
+  // It also has all that was picked up, in order.
+  claim every disk: Snapshot {
+    if has_read_from(disk) and succeeds {
+      as_picked_up(result.1) == picked_up_by(disk, top, depth_limit)
     }
   }
 
@@ -56,8 +68,8 @@ pub fn expand(
     }
   }
 
-  // The loop ends, since each pass takes a line. `claim terminates` can't say so, because nothing
-  // limits how long the disk takes over a read.
+  // The loop ends, since each pass takes a line or a match. `claim terminates` can't say so,
+  // because nothing limits how long the disk takes over a read.
   claim Chain.next.calls.size <= size_limit + 1
 
   var chain = Chain.new(depth_limit, size_limit), assignments = List<Assignment>()
@@ -90,6 +102,13 @@ pub fn expand(
       }
     }
 
+    invariant every disk: Snapshot {
+      if has_read_from(disk) {
+        as_picked_up(sources) + only_sources(chain.to_come(disk))
+          == picked_up_by(disk, top, depth_limit)
+      }
+    }
+
     line = match next {
       :line(line) => line
       :matched(name, origin) => {
@@ -111,7 +130,7 @@ pub fn expand(
       }
       :include(path) | :include_if_exists(path) => {
         is_optional = statement is :include_if_exists(_)
-        found = include(edit chain, edit files, line, path, is_optional) catch problem {
+        found = include(edit chain, edit files, line.file, path, is_optional) catch problem {
           fail error_at(line.origin, problem)
         }
 
@@ -132,26 +151,46 @@ pub fn expand(
   (assignments, sources)
 }
 
-// Acts on an include of `path` in the chain's current line, and returns what that picked up. A
-// pattern with matches picks up nothing itself, since they're still to come.
+// Acts on an include of `path` in the chain's current line, which is in `file`, and returns what it
+// picked up. A pattern with matches picks up nothing itself, since they're still to come.
 fn include(
   edit chain: Chain,
   edit files: Files,
-  line: Line,
+  file: Name,
   path: Str,
   is_optional: Bool,
 ) -> Source? fails Problem {
-  name = line.file.beside(path)
-  kind: SourceKind = if pattern_in(path) is some(pattern) {
-    if chain.find_matches(edit files, name.folder(), pattern, is_optional) { return none }
-    :unmatched
-  } else if is_optional and files.is_absent(name) {
-    :absent
-  } else {
-    return chain.enter(edit files, name)
+  proved require chain.is_at_line()
+  claim chain.depth_limit == old chain.depth_limit and chain.size_limit == old chain.size_limit
+  claim if succeeds { chain.work_left() <= (old chain).work_left() }
+  claim bytes_read() + chain.bytes_left == old chain.bytes_left
+    or (fails :too_large(_, _) and Files.list called)
+
+  claim if succeeds {
+    every line: Written {
+      chain.has_unread(line) == ((old chain).has_unread(line) or was_read(line))
+    }
   }
 
-  Source { kind, name: "{name}", included_by: Frozen.of(line.origin) }
+  claim every disk: Snapshot {
+    if has_read_from(disk) and (old chain).is_on(disk) {
+      found = in_include(disk, file, path, is_optional, (old chain).steps(), old chain.depth_limit)
+      if fails problem {
+        (old chain).is_stopped_by(disk, found, problem)
+      } else {
+        succeeds and chain.carries_on(old chain, disk, found, result)
+      }
+    }
+  }
+
+  name = file.beside(path)
+  if pattern_in(path) is some(pattern) {
+    chain.find_matches(edit files, name, pattern, is_optional)
+  } else if is_optional and files.is_absent(name) {
+    chain.source(:absent, name)
+  } else {
+    chain.enter(edit files, name)
+  }
 }
 
 spec fn says(line: Written, assignment: Assignment) -> Bool {

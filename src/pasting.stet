@@ -1,22 +1,26 @@
 // What a load should find, for claims to compare it with: the top file's lines, with each included
 // file pasted in the place of its include. None of this runs.
 import ./errors { Error, Problem }
-import ./files { FileId, Files }
+import ./files { FileId, Files, listing_size }
 import ./merging { Assignment }
 import ./names { Name }
-import ./origins { Place, chain_to }
+import ./origins { Place, chain_to, includes_in }
+import ./patterns { Pattern, pattern_in }
+import ./sources { Source, SourceKind }
 import ./syntax
 import ./values { Change }
 
-// How each name would be answered, if it were looked up or read.
+// How each name would be answered, if it were looked up, read or listed.
 pub spec data Snapshot {
   ids: SpecMap<Name, Lookup>,
   texts: SpecMap<Name, Reading>,
+  listings: SpecMap<Name, Listing>,
   absent: SpecSet<Name>,
 }
 
 pub type Lookup = found(FileId) | refused(Problem)
 pub type Reading = found(Text) | refused(Problem)
+pub type Listing = found(List<List<u8>>?) | refused(Problem)  // It's none if the folder is absent.
 
 pub spec fn Snapshot.id_of(self, name: Name) -> Lookup {
   @ids.get(name) else :refused(:unreadable(name.text(), :missing))
@@ -24,6 +28,10 @@ pub spec fn Snapshot.id_of(self, name: Name) -> Lookup {
 
 spec fn Snapshot.text_of(self, name: Name) -> Reading {
   @texts.get(name) else :refused(:unreadable(name.text(), :missing))
+}
+
+spec fn Snapshot.listing_of(self, folder: Name) -> Listing {
+  @listings.get(folder) else :found(none)
 }
 
 // Every answer so far has been this disk's. Some disk is like that, unless one name has had two
@@ -37,6 +45,8 @@ pub spec fn has_read_from(disk: Snapshot) -> Bool {
     })
     and (every Files.read(_, name) failed problem { disk.text_of(name) == :refused(problem) })
     and (every Files.is_absent(_, name) returned is_absent { disk.absent.has(name) == is_absent })
+    and (every Files.list(_, name) returned names { disk.listing_of(name) == :found(names) })
+    and (every Files.list(_, name) failed problem { disk.listing_of(name) == :refused(problem) })
 }
 
 // What a line comes to, and the chain that ends in that line.
@@ -46,7 +56,8 @@ pub spec type What =
   | assignment(key: Text, change: Change)
   | cycle(List<Place>)
   | problem(Problem)
-  | file(name: Name, size: Int)  // This comes before what's found in the file's lines.
+  | intake(name: Name, size: Int)  // A file or a listing comes before what's found in it.
+  | source(kind: SourceKind, name: Text)
 
 pub spec fn as_what(problem: Problem) -> What {
   if problem is :cycle(includes) { :cycle(includes) } else { :problem(problem) }
@@ -59,17 +70,30 @@ pub spec fn as_findings(assignments: [Assignment]) -> [Finding] {
   })
 }
 
+pub spec fn as_picked_up(sources: [Source]) -> [Finding] {
+  sources.map(each => Finding {
+    what: :source(each.kind, each.name),
+    chain: includes_in(each.included_by),
+  })
+}
+
+pub spec fn only_sources(found: [Finding]) -> [Finding] {
+  found.filter(finding => finding.what is :source(_, _))
+}
+
 // Says whether the error is the first finding that isn't an assignment, with the same chain.
 pub spec fn stops_at(findings: [Finding], error: Error) -> Bool {
   findings.find_where(finding => finding.what is not :assignment(_, _)) is some(at)
     and findings[at] == Finding { what: as_what(error.problem), chain: error.chain }
 }
 
-// Takes each file's size from the `left` bytes that remain of the limit, and leaves what's found in
-// its lines. The first file that doesn't fit is a problem, and nothing is found after that.
+// Takes each file's or listing's size from the `left` bytes that remain of the limit, and leaves
+// the assignments and faults. The first that doesn't fit is a problem, and nothing is found after
+// that.
 pub spec fn as_limited(found: [Finding], left: Int, limit: Size) -> [Finding] {
   first = found.first() else return []
-  :file(name, size) = first.what else return [first] + as_limited(found[1..], left, limit)
+  if first.what is :source(_, _) { return as_limited(found[1..], left, limit) }
+  :intake(name, size) = first.what else return [first] + as_limited(found[1..], left, limit)
   if size > left {
     return [Finding { ..first, what: :problem(:too_large(name.text(), limit)) }]
   }
@@ -80,6 +104,11 @@ pub spec fn as_limited(found: [Finding], left: Int, limit: Size) -> [Finding] {
 // All that a load of `top` should find.
 pub spec fn in_load(disk: Snapshot, top: Name, depth_limit: Size, size_limit: Size) -> [Finding] {
   as_limited(in_file(disk, top, [], depth_limit), size_limit, size_limit)
+}
+
+// All that it should pick up, if it succeeds.
+pub spec fn picked_up_by(disk: Snapshot, top: Name, depth_limit: Size) -> [Finding] {
+  only_sources(in_file(disk, top, [], depth_limit))
 }
 
 // A line on the way down from the top file, and the file that it's in.
@@ -106,7 +135,8 @@ pub spec fn in_file(disk: Snapshot, name: Name, above: [Step], limit: Size) -> [
   }
 
   match disk.text_of(name) {
-    :found(text) => [Finding { what: :file(name, text.size), chain }]
+    :found(text) => [Finding { what: :intake(name, text.size), chain }]
+      + [Finding { what: :source(:read, name.text()), chain }]
       + in_lines(disk, name, id, text.lines(), 0, above, limit)
     :refused(problem) => [Finding { what: as_what(problem), chain }]
   }
@@ -122,7 +152,7 @@ pub spec fn in_lines(
   above: [Step],
   limit: Size,
 ) -> [Finding] {
-  decreases (max(limit - above.size, 0), 2, max(lines.size - done, 0))
+  decreases (max(limit - above.size, 0), 5, max(lines.size - done, 0))
 
   if done < 0 or done >= lines.size { return [] }
   here = above + [Step { id, place: Place { file: name.text(), line: done + 1 } }]
@@ -132,7 +162,7 @@ pub spec fn in_lines(
 
 // All that's found in one line of the file `name`. The last step of `here` is that line.
 pub spec fn in_line(disk: Snapshot, name: Name, line: Str, here: [Step], limit: Size) -> [Finding] {
-  decreases (max(limit + 1 - here.size, 0), 1, 0)
+  decreases (max(limit + 1 - here.size, 0), 4, 0)
 
   chain = places(here)
   statement = syntax.parse_line(line) catch e {
@@ -142,8 +172,75 @@ pub spec fn in_line(disk: Snapshot, name: Name, line: Str, here: [Step], limit: 
   match statement {
     :blank => []
     :assign(key, change) => [Finding { what: :assignment(key, change), chain }]
-    :include(path) => in_file(disk, name.beside(path), here, limit)
-    :include_if_exists(path) if disk.absent.has(name.beside(path)) => []
-    :include_if_exists(path) => in_file(disk, name.beside(path), here, limit)
+    :include(path) => in_include(disk, name, path, false, here, limit)
+    :include_if_exists(path) => in_include(disk, name, path, true, here, limit)
   }
+}
+
+// All that's found by an include of `path` in `file`.
+pub spec fn in_include(
+  disk: Snapshot,
+  file: Name,
+  path: Str,
+  is_optional: Bool,
+  here: [Step],
+  limit: Size,
+) -> [Finding] {
+  decreases (max(limit + 1 - here.size, 0), 3, 0)
+
+  name = file.beside(path)
+  if pattern_in(path) is some(pattern) {
+    in_pattern(disk, name, pattern, is_optional, here, limit)
+  } else if is_optional and disk.absent.has(name) {
+    [Finding { what: :source(:absent, name.text()), chain: places(here) }]
+  } else {
+    in_file(disk, name, here, limit)
+  }
+}
+
+// All that's found by an include of `name`, whose last part is `pattern`.
+pub spec fn in_pattern(
+  disk: Snapshot,
+  name: Name,
+  pattern: Pattern,
+  is_optional: Bool,
+  here: [Step],
+  limit: Size,
+) -> [Finding] {
+  decreases (max(limit + 1 - here.size, 0), 2, 0)
+
+  chain = places(here)
+  folder = name.folder()
+  unmatched = [Finding { what: :source(:unmatched, name.text()), chain }]
+  match disk.listing_of(folder) {
+    :refused(problem) => [Finding { what: as_what(problem), chain }]
+    :found(none) if is_optional => unmatched
+    :found(none) => [Finding { what: :problem(:unreadable(folder.text(), :missing)), chain }]
+    :found(some(names)) => {
+      matches = pattern.select(names)
+      [Finding { what: :intake(folder, listing_size(names)), chain }]
+        + if matches.is_empty() {
+          unmatched
+        } else {
+          in_matches(disk, folder, matches, 0, here, limit)
+        }
+    }
+  }
+}
+
+// All that's found in a pattern's matches, once `done` of them have been included. Each gives what
+// an include of its name would.
+pub spec fn in_matches(
+  disk: Snapshot,
+  folder: Name,
+  matches: [List<u8>],
+  done: Int,
+  here: [Step],
+  limit: Size,
+) -> [Finding] {
+  decreases (max(limit + 1 - here.size, 0), 1, max(matches.size - done, 0))
+
+  if done < 0 or done >= matches.size { return [] }
+  in_file(disk, folder.entry(matches[done]), here, limit)
+    + in_matches(disk, folder, matches, done + 1, here, limit)
 }

@@ -7,6 +7,8 @@ pub type Pattern { start: Text, middle: List<Text>, end: Text }
 
 // Returns the pattern in the last part of an include's path, or none if that part has no star.
 pub fn pattern_in(path: Str) -> Pattern? {
+  claim terminates
+
   (before_slash, after_slash) = path.cut_last('/')
   pieces = (after_slash else before_slash).split('*').map(piece => copy piece)
   if pieces.size < 2 { return none }
@@ -16,6 +18,11 @@ pub fn pattern_in(path: Str) -> Pattern? {
 
 // Returns the names that match, each once, in byte order.
 pub fn Pattern.select(self, names: [List<u8>]) -> List<List<u8>> {
+  claim terminates
+  claim result.size <= names.size
+  claim every name: List<u8> { result.has(name) == (names.has(name) and @matches(name)) }
+  claim every at in 1..result.size { result[at - 1] < result[at] }
+
   var matches = names.filter(name => @matches(name))
   matches.sort()
 
