@@ -32,14 +32,51 @@ pub fn Pattern.select(self, names: [List<u8>]) -> List<List<u8>> {
 }
 
 fn Pattern.matches(self, name: [u8]) -> Bool {
+  claim result
+    == ((@start.starts_with(".") or not name.starts_with("."))
+      and name.starts_with(@start)
+      and fits_after_star(@middle, @end, name[@start.size..]))
+
   if name.starts_with(".") and not @start.starts_with(".") { return false }
   var rest = name.strip_prefix(@start) else return false
 
   // The earliest place for a piece leaves the most room for the others.
-  for piece in @middle {
+  for done, piece in @middle {
+    invariant fits_after_star(@middle[done..], @end, rest)
+      == fits_after_star(@middle, @end, name[@start.size..])
+
     at = rest.find_bytes(piece) else return false
+    prove every later in at..rest.size - piece.size + 1 {
+      if fits_after_star(@middle[done + 1..], @end, rest[later + piece.size..]) {
+        fits_after_star(@middle[done + 1..], @end, rest[at + piece.size..])
+      }
+    } by {
+      star_takes_more(@middle[done + 1..], @end, rest[at + piece.size..], later - at)
+    }
+
     rest = rest[at + piece.size..]
   }
 
   rest.ends_with(@end)
+}
+
+// Says whether some choice of a run for each star makes `rest`: a run, then each piece followed by
+// a run, and then the end.
+spec fn fits_after_star(pieces: [Text], end: Str, rest: [u8]) -> Bool {
+  piece = pieces.first() else return rest.ends_with(end)
+  any run in 0..rest.size - piece.size + 1 {
+    appears_at(rest, piece, run) and fits_after_star(pieces[1..], end, rest[run + piece.size..])
+  }
+}
+
+proof fn star_takes_more(pieces: [Text], end: Str, rest: [u8], more: Int) {
+  require 0 <= more <= rest.size
+  claim if fits_after_star(pieces, end, rest[more..]) { fits_after_star(pieces, end, rest) }
+
+  if pieces.first() is some(piece) {
+    prove every run in 0..rest.size - more - piece.size + 1 {
+      rest[more..][run + piece.size..] == rest[more + run + piece.size..]
+        and appears_at(rest[more..], piece, run) == appears_at(rest, piece, more + run)
+    }
+  }
 }
