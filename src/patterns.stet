@@ -72,11 +72,4 @@ spec fn fits_after_star(pieces: [Text], end: Str, rest: [u8]) -> Bool {
 proof fn star_takes_more(pieces: [Text], end: Str, rest: [u8], more: Int) {
   require 0 <= more <= rest.size
   claim if fits_after_star(pieces, end, rest[more..]) { fits_after_star(pieces, end, rest) }
-
-  if pieces.first() is some(piece) {
-    prove every run in 0..rest.size - more - piece.size + 1 {
-      rest[more..][run + piece.size..] == rest[more + run + piece.size..]
-        and appears_at(rest[more..], piece, run) == appears_at(rest, piece, more + run)
-    }
-  }
 }
