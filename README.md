@@ -38,6 +38,8 @@ With the files in demo/config, that prints:
 | `config.keys()` | Lists the keys, in the order in which they were first set. |
 | `config.get(key)` | Returns the key's `Setting`, if any: its `value`, `origin()` and `history`. For a list, `items()` has each item's own origin. |
 | `config.explain(key)` | Words that history for an operator. It shows values, even secret ones. |
+| `config.sources` | Lists what the load picked up. Each `Source` has a `kind`, a `name` and a `chain()` of includes. |
+| `config.explain_sources()` | Words that list, with a line for each. It shows no values. |
 
 These fail with a `layers.Error`, which has a `problem` to match on, and the `chain` of includes that
 led to it. It never holds a value. As text, it looks like this:
@@ -50,17 +52,23 @@ included. The first file that would take the load past `size_limit` fails it wit
 `too_large(file, size_limit)`, and isn't read in full. If that file also can't be found, may not be
 read, closes a cycle or is too deep, that's reported instead.
 
+Each time that a pattern lists a folder, every name in it adds its bytes plus one, matched or not. If that
+passes the limit, the folder is too large, and none of its matches is read. A listing can't be cut short,
+so **one listing may be fetched whole before it's refused,** however large it is.
+
 The limit is on the bytes that are read, and a load takes more memory than that. 4,000,000 bytes of the
 shortest settings take about 300 MB. Each also keeps its file's name, so under a name of 1,000 bytes they
 take 2.3 GB. Choose a lower limit if you don't trust everyone who can write to the root.
 
-In the text of an error, an origin or an explanation, a newline in a file's name is shown as `\n`, and
-a carriage return as `\r`, so a name can't forge a line in a log. The names in their fields are exact.
+In the text of an error, an origin, a source or an explanation, a newline in a file's name is shown as
+`\n`, and a carriage return as `\r`, so a name can't forge a line in a log. The names in their fields
+are exact.
 
 demo/main.stet is a whole program, which explains any config:
 
     stet build demo/main.stet -o tmp/why
     tmp/why demo/config hosts/web1.conf port admins
+    tmp/why demo/config hosts/web1.conf --sources
 
 ## The files
 ```
@@ -88,6 +96,30 @@ admins += [ann, bo]      # extends the list, or starts it
   extends its lists again. If a host includes an environment and then a role, and both include the base,
   the base's values replace the environment's. So include the base only once.
 
+## Drop-in folders and optional files
+```
+include conf.d/*.conf
+include_if_exists hosts/web1.conf
+include_if_exists extra/*.conf
+```
+- In an include's path, quoted or not, each `*` stands for any run of characters, or none. It can only be
+  in the last part. Nothing else is special, and case matters. A name that starts with `.` only matches
+  if that part does too. The top file's name is never a pattern.
+- The matches are included in the byte order of their names, so 10-db.conf comes before 9-web.conf. Each
+  is included as if that line named it, so one that's a folder or a broken link is an error.
+- Having no match is fine, but a folder that's missing or can't be listed is an error.
+- `include_if_exists` does nothing if the file, or the pattern's folder, is absent: nothing has that name,
+  or that of a folder on the way. Any other fault is still an error, such as a broken link on the way or
+  a name outside the root. Like `include`, this word can't be a key.
+
+`config.sources` has each file that was read (`:read`), each optional file that was absent (`:absent`) and
+each pattern that matched nothing (`:unmatched`), in the order in which they were met. In words:
+
+    read top.conf
+    read conf.d/a.conf (included by top.conf:1)
+    no file hosts/web1.conf (included by top.conf:2)
+    no match for extra/*.conf (included by top.conf:3)
+
 ## A file outside the root
 An include of an absolute path, or one that leaves the root, fails unless the program has allowed that
 one file with the marked call:
@@ -100,6 +132,10 @@ A config can then say `include /etc/fleet/tls.conf`. To forbid the call, put thi
 `limits` block in package.stet. `nobody may use other opt-outs` forbids it too.
 
     nobody may use acme/layers.Loader.allow_outside
+
+The call never lets a pattern list a folder outside the root. A file that it allowed may be absent for
+`include_if_exists`, but not if that file is a broken link. **Its handle doesn't show the folders above
+it,** so if /etc/fleet is itself a broken link, tls.conf counts as absent.
 
 ## Testing your program
 `with layers` gives a test a disk in memory, and `fake_folder` fills it:
@@ -120,17 +156,25 @@ test "the host's port wins" with layers {
 ## What's proved, and what's tested
 **Proved:**
 - **A load gives what the files' lines call for.** Take the top file's lines, with each included file
-  pasted in the place of its include. Each key's history is then all the lines that name it, in order,
+  pasted in the place of its include, each match in turn in the place of a pattern, and nothing for an
+  optional include that's absent. Each key's history is then all the lines that name it, in order,
   each with its file, its number and the includes that led to it. Its value and origin come from the
   last of them. An extended list is the last list that was set, and then all that was added, and each
   item has the origin of the line that added it.
-- **A load fails exactly if something is at fault:** a file that can't be found or may not be read, a
-  cycle, an include that's too deep, a file that would pass the size limit, a malformed line, or failing
-  those, a line that extends a text. The error is about the first one, and has the chain of includes
-  that led to it.
-- Those two hold unless a name gets two different answers from the disk during one load, as when a
+- **A load fails exactly if something is at fault:** a file or folder that can't be found or may not be
+  read (unless it's optional and absent), a cycle, an include that's too deep, a file or listing that would
+  pass the size limit, a malformed line, or failing those, a line that extends a text. The error is about
+  the first one, and has the chain of includes that led to it.
+- **`sources` lists just what was picked up:** each file that was read, each optional file that was
+  absent and each pattern with no match, in order, with its kind, its name and its includes.
+- Those three hold unless a name gets two different answers from the disk during one load, as when a
   file is rewritten between two includes of it. Even then, what goes to the merge has every line that
   was read and sets or extends a key, and blames no value on a line that didn't say it.
+- **Patterns.** The matches are just those of the disk's names that some run for each `*` would make, apart
+  from hidden ones that the pattern doesn't ask for. Each comes once, in byte order. Splitting the path at
+  its stars is only tested.
+- **Absence.** A file or folder only counts as absent if the handle for its name says that it's missing,
+  so a name outside the root that wasn't allowed never does. Telling that from a broken link is only tested.
 - **Cycles.** An include of a file that's still being read fails as a cycle, with each include of the
   loop, unless looking the file up fails. That holds for the same name whatever happens on the disk.
   Two names count as one file exactly if the disk gives them the same device and inode, and the first name
@@ -139,11 +183,13 @@ test "the host's port wins" with layers {
 - **The root.** A name is read through the handle that the latest marked call gave for it, if any.
   Nothing but the marked call adds such a handle. Any other name is refused if it's absolute or its `..`
   segments climb out of the root. If not, the root's handle is asked for that very path, with its `.`
-  and `..` segments resolved.
+  and `..` segments resolved. A folder is only ever listed through the root's handle, by the same rule.
 - **Size.** No load takes in more bytes than the size limit, however often files are included, and even
-  if one grows meanwhile. Each read asks the disk for no more than what's left of the limit.
-- **Includes can't go on forever,** since a load takes no more lines than its size limit has bytes.
-  Parsing, resolving a path and merging end too. That finding and reading one file ends is only tested.
+  if one grows meanwhile. Each read asks the disk for no more than what's left of the limit. The one
+  exception is a listing that passes the limit. The load then fails, and reads and lists nothing more.
+- **Includes can't go on forever,** since a load takes no more lines and matches than its size limit has
+  bytes. Parsing, resolving a path, matching and merging end too. That finding and reading one file or
+  listing one folder ends is only tested.
 - **The getters** return the key's value if it has their type. Otherwise they fail, with the chain that
   led to the key's last line if it's set. `keys()` lists every key that's set, and no other.
 
@@ -152,16 +198,17 @@ all that's proved of the parser is that it ends. They take the disk's answers as
 claims of Stet's standard library. They're about calls that don't panic, as on running out of memory.
 
 **Checked at run time:** the root's handle, from Stet's standard library, refuses a `..` or a link that
-leaves the root, on every read. The tests try such paths and links on a fake disk and a real one, and
-on the fake one they also swap links in during a load. That's for a root from `grants.readable`. One
-from `grants.readable_files` checks for links before it opens a file, so Stet doesn't promise that it
-stops a link that's swapped in between.
+leaves the root, on every read and listing. The tests try such paths and links on a fake disk and a real
+one, and on the fake one they also swap links in during a load. That's for a root from
+`grants.readable`. One from `grants.readable_files` checks for links before it opens a file, so Stet
+doesn't promise that it stops a link that's swapped in between.
 
 **Only tested:** what each line means and which lines are malformed, which problem is reported for a
-file that can't be read, telling such a file from one that's too large, how a name outside the root is
-spelled, the order of `keys()`, the wording of errors and of `explain` with its escapes, that an error
-holds no value, and that build rules can forbid the marked call. Whole loads are compared with a plain
-model on generated folders, which have links, marked calls, empty values, malformed lines and tight
-size limits. Others are loaded while a deploy replaces their files, on a disk that reuses inode numbers.
-The largest inputs tried are a file of a million lines, includes 20,000 deep, a stray file of 1.5 GB,
-and 16 files that each include the next three times.
+file or folder that can't be read, telling such a file from one that's too large, how a name outside the
+root is spelled, the order of `keys()`, the wording of errors, `explain` and sources with their escapes,
+that an error holds no value, and that build rules can forbid the marked call. Whole loads are compared
+with a plain model on generated folders, which have links, patterns, optional includes, marked calls,
+empty values, malformed lines and tight size limits. Others are loaded while a deploy replaces their
+files, on a disk that reuses inode numbers. The largest inputs tried are a file of a million lines,
+includes 20,000 deep, a stray file of 1.5 GB, 16 files that each include the next three times, and a
+folder of 10,000 fragments.
