@@ -58,7 +58,8 @@ so **one listing may be fetched whole before it's refused,** however large it is
 
 The limit is on the bytes that are read, and a load takes more memory than that. 4,000,000 bytes of the
 shortest settings take about 300 MB. Each also keeps its file's name, so under a name of 1,000 bytes they
-take 2.3 GB. Choose a lower limit if you don't trust everyone who can write to the root.
+take 2.3 GB. And 4,000,000 bytes of optional includes that each go through 1,000 absent folders take half a
+minute. Choose a lower limit if you don't trust everyone who can write to the root.
 
 In the text of an error, an origin, a source or an explanation, a newline in a file's name is shown as
 `\n`, and a carriage return as `\r`, so a name can't forge a line in a log. The names in their fields
