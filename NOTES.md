@@ -1,11 +1,15 @@
 # Notes
 
-## Open question
-- A broken link anywhere on the way to an optional file should be an error, and a file that the marked
-  call allowed may be absent. But that call's handle only shows the file itself. If /etc/fleet/tls.conf
-  is a broken link, that's an error. If /etc/fleet is one, it looks just like a missing folder, so the
-  file counts as absent. So does sys/tls.conf, if `sys` is a broken link that leads out of the root.
-  Telling them apart would take a handle for the folders above the file. Is that wanted?
+## Open questions
+- `include_once` skips a file that has been read, but a file that includes itself has to be reported as a
+  cycle (rule 2). The rule wins, so `include_once` of a file that's still being read is a cycle, and not
+  a skip. Two roles that each `include_once` the other fail, as does `include_once *.conf` in a file that
+  matches it. Is that wanted?
+- Rule 12 rests on what the disk shows, which can fall short during a deploy. Once a file has gone from the
+  name that it was read by, it's known by its device, inode, size and modification time, so a new file
+  that gets all four is skipped. And if a file is replaced between being looked up and being read, its
+  other names are judged by the old version. Closing both gaps would take holding every file open until
+  the load ends, which a folder of 20,000 fragments seldom allows. Is this close enough?
 
 ## Rules that must always hold
 1. No include reads a file outside my root, by `..` or by a link, unless my program allowed that
@@ -19,10 +23,12 @@
 8. No load takes in more bytes than my size limit, however often files are included, and even if one
    grows meanwhile. A folder's names count each time that it's listed, and only the one listing that
    passes the limit may be fetched whole before it's refused.
-9. A pattern gives the values, in the order, that including each of its matches by name would give. No
-   match is left out or taken twice.
+9. A pattern gives the values, in the order, that the same kind of include of each of its matches by
+   name would give. No match is left out or taken twice.
 10. An optional include hides nothing but absence, and I can see each one that found nothing.
 11. No folder outside my root is listed, and no error reveals a name from one.
+12. `include_once` never applies a file a second time, and never skips one that the load hasn't read.
+13. I can see every skip, with the chain of includes that led to it.
 
 ## Other rules
 - An absolute path, or a path or link that climbs out of the root, counts as outside even if it ends in
@@ -32,26 +38,32 @@
 - A load isn't a snapshot, so during a deploy it may read some old files and some new. If a file is
   replaced while it's being read, an include of that name is still a cycle. By another name, such as a
   link, the new version counts as another file.
+- For `include_once`, a file that's replaced still counts as read under the name that it was read by. By
+  any other name, even one that was skipped before, the new version is another file and the old one isn't.
+  A file that's edited in place is still the same file.
+- `include_once` of a file that was read and then removed is an error, as for any missing file.
 - A loop is a cycle if all its files are within the depth limit. A longer one is reported as too deep.
 - The top file is confined like any include.
 - The marked call allows one name. A file that's allowed can't include its neighbors, unless they're
   allowed too. If the name is in the root, as a link that leads out is, the marked file is read for it.
 - The marked call plays no part in listing a folder. A name that it allowed only matches a pattern if the
   root's folder has that name.
+- The marked call gives no handle for the folders above its file. If one of them is a broken link that
+  the file's handle can't see, the file counts as absent, and rule 10 doesn't cover that.
 - A root from `grants.readable_files` only lists its own folder, and only shows the names that it allows.
 - Names that aren't UTF-8 are matched, ordered and counted by their bytes on the disk.
 - A `*` is only special in the include's own path, and not in the name of a match or of the including
   file's folder.
 - If a folder on the way to an optional file is really a file, that's an error and not absence.
 - A file that's removed just after a load has listed or found it is an error, even for `include_if_exists`.
-- An absent file, or a pattern with no match, is never too deep.
+- An absent file, a skipped one or a pattern with no match is never too deep.
 - Only ordinary files are read. A folder, a pipe or a missing file that isn't optional is an error. But if
   a file that the marked call allowed is swapped for a pipe just as it's read, the load waits on that pipe.
 - A file that would pass the size limit is too large even if it's also malformed or isn't UTF-8. One
   that's over its handle's own limit, as from `grants.readable_files`, is unreadable and not too large.
 - Loading stops at the first error. Extending a text is only reported once all files have been read.
 - A key may be set twice in one file, and a later layer may turn a text into a list or back.
-- Keys are case-sensitive and flat, so `log` and `log.level` are unrelated. No key is named `include`
-  or `include_if_exists`.
+- Keys are case-sensitive and flat, so `log` and `log.level` are unrelated. No key is named `include`,
+  `include_if_exists` or `include_once`.
 - A line with an ASCII control character, other than a tab, is refused.
 - A Bool is written `true` or `false`, and nothing else.
