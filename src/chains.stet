@@ -9,13 +9,16 @@ import ./pasting {
   in_lines, in_matches, in_pattern, only_sources, places,
 }
 import ./patterns { Pattern }
+import ./repeats { ReadFiles }
 import ./sources { Source, SourceKind }
+import ./syntax { IncludeKind }
 
 pub type Chain {
   pub readonly depth_limit: Size,
   pub readonly size_limit: Size,
   pub readonly bytes_left: Size,  // what the files that have been read leave of the size limit
   open: List<OpenFile>,
+  already_read: ReadFiles,
 }
   claim @open.size <= @depth_limit + 1
 
@@ -41,34 +44,32 @@ type OpenFile {
 }
 
 // The names in `folder` that a pattern matched, and how many of them have been included.
-type Matches { folder: Name, names: List<List<u8>>, taken: Size }
+type Matches { folder: Name, names: List<List<u8>>, taken: Size, kind: IncludeKind }
 
 // The line that was read last. If another file is open below this one, that's its include.
 fn OpenFile.origin(self) -> Origin {
   Origin { file: @label, line: @lines_read, included_by: @included_by }
 }
 
-// Says whether this is the file `name`, which was just found to have `id`. Our own id may be out of
-// date: a file that's replaced gets a new one, and the disk may give its old one to another file.
+// Says whether this is the file `name`, which was just found to have `id`.
 fn OpenFile.is_same(self, edit files: Files, name: Name, id: FileId) -> Bool fails Problem {
-  if @name == name { return true }
-  if @id != id { return false }
-  id_now = files.identify(@name) catch :unreadable(_, :missing) { return false }
-  id_now == id
+  @name == name or (@id == id and files.still_has(@name, id))
 }
 
 pub data Line { text: Text, file: Name, origin: Origin }
 
 // A match has the origin of the line with its pattern.
-pub type Next = line(Line) | matched(name: Name, origin: Origin)
+pub type Next = line(Line) | matched(name: Name, kind: IncludeKind, origin: Origin)
 
 pub fn Chain.new(depth_limit: Size, size_limit: Size) -> Chain {
-  Chain { depth_limit, size_limit, bytes_left: size_limit, open: [] }
+  Chain { depth_limit, size_limit, bytes_left: size_limit, open: [], already_read: ReadFiles.new() }
 }
 
 // Opens a file, whose lines then come before the rest of the current file's. The top file has depth
-// 0, so the new file's depth is the number that are open.
-pub fn Chain.enter(edit self, edit files: Files, take name: Name) -> Source fails Problem {
+// 0, so the new file's depth is the number that are open. `include_once` skips a file that has been
+// read.
+pub fn Chain.enter(edit self, edit files: Files, take name: Name, kind: IncludeKind) -> Source
+    fails Problem {
   claim @depth_limit == old @depth_limit and @size_limit == old @size_limit
   claim before Files.read { old @open.size <= old @depth_limit }
   claim bytes_read() + @bytes_left == old @bytes_left
@@ -136,10 +137,13 @@ pub fn Chain.enter(edit self, edit files: Files, take name: Name) -> Source fail
     }
   }
 
+  // This comes after the search for a cycle, since an open file has been read too.
+  if kind == :once and @already_read.has(edit files, name, id) { return @source(:skipped, name) }
   if @open.size > @depth_limit { fail :too_deep(label, @depth_limit) }
 
   contents = files.read(name, @bytes_left) else fail :too_large(label, @size_limit)
   @bytes_left -= contents.size
+  @already_read.add(name, id)
 
   lines = contents.lines().map(line => copy line)
   included_by = @open.last().map(parent => Frozen.of(parent.origin()))
@@ -167,7 +171,7 @@ pub fn Chain.find_matches(
   edit files: Files,
   name: Name,
   pattern: Pattern,
-  is_optional: Bool,
+  kind: IncludeKind,
 ) -> Source? fails Problem {
   proved require @is_at_line()
   claim @depth_limit == old @depth_limit and @size_limit == old @size_limit
@@ -177,7 +181,7 @@ pub fn Chain.find_matches(
 
   claim every disk: Snapshot {
     if has_read_from(disk) and (old self).is_on(disk) {
-      found = in_pattern(disk, name, pattern, is_optional, (old self).steps(), old @depth_limit)
+      found = in_pattern(disk, name, pattern, kind, (old self).steps(), old @depth_limit)
       if fails problem {
         (old self).is_stopped_by(disk, found, problem)
       } else {
@@ -192,7 +196,7 @@ pub fn Chain.find_matches(
 
   folder = name.folder()
   listed = files.list(folder) else {
-    if is_optional { return @source(:unmatched, name) }
+    if kind == :optional { return @source(:unmatched, name) }
     fail :unreadable("{folder}", :missing)
   }
 
@@ -204,7 +208,7 @@ pub fn Chain.find_matches(
   if names.is_empty() { return @source(:unmatched, name) }
   spec listed_folder = folder
   spec matches = names
-  @open[@open.size - 1].matches = Matches { folder, names, taken: 0 }
+  @open[@open.size - 1].matches = Matches { folder, names, taken: 0, kind }
 
   // The listing's size is found first, and then all that's now to come.
   prove @steps() == (old self).steps()
@@ -216,8 +220,7 @@ pub fn Chain.find_matches(
 
   prove every disk: Snapshot {
     if has_read_from(disk) {
-      in_pattern(disk, name, pattern, is_optional, @steps(), @depth_limit)
-          + (old self).to_come(disk)
+      in_pattern(disk, name, pattern, kind, @steps(), @depth_limit) + (old self).to_come(disk)
         == [Finding { what: :intake(listed_folder, size), chain: places(@steps()) }]
           + @to_come(disk)
     }
@@ -258,7 +261,7 @@ pub fn Chain.next(edit self) -> Next? {
     (old self).to_come(disk) == match result {
       some(:line(line)) =>
         in_line(disk, line.file, line.text, @steps(), @depth_limit) + @to_come(disk)
-      some(:matched(name, _)) => in_file(disk, name, @steps(), @depth_limit) + @to_come(disk)
+      some(:matched(name, _, _)) => in_file(disk, name, @steps(), @depth_limit) + @to_come(disk)
       none => []
     }
   }
@@ -267,7 +270,7 @@ pub fn Chain.next(edit self) -> Next? {
     chain_to(line.origin) == places(@steps()) and @is_at_line()
   }
 
-  claim if result is some(:matched(_, origin)) { chain_to(origin) == places(@steps()) }
+  claim if result is some(:matched(_, _, origin)) { chain_to(origin) == places(@steps()) }
 
   claim if result is not none { @work_left() < (old self).work_left() }
 
@@ -290,7 +293,7 @@ pub fn Chain.next(edit self) -> Next? {
     if edit file.matches is some(matches) and matches.names.get(matches.taken) is some(listed) {
       matches.taken += 1
       name = matches.folder.entry(listed)
-      return :matched(name, file.origin())
+      return :matched(name, matches.kind, file.origin())
     }
 
     if file.lines.get(file.lines_read) is some(text) {

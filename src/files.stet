@@ -89,6 +89,13 @@ pub fn Files.identify(edit self, name: Name) -> FileId fails Problem {
   }
 }
 
+// Says whether `name` still leads to the file with this id. A file that's replaced gets a new id,
+// and the disk may give its old one to another file.
+pub fn Files.still_has(edit self, name: Name, id: FileId) -> Bool fails Problem {
+  id_now = @identify(name) catch :unreadable(_, :missing) { return false }
+  id_now == id
+}
+
 // Only `open` sees where a link leads. It's kept for links, since a handle that's restricted to
 // certain names refuses it.
 fn Files.stat_in_root(edit self, path: Str) -> io.Stat? {

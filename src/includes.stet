@@ -13,7 +13,7 @@ import ./pasting {
 }
 import ./patterns { pattern_in }
 import ./sources { Source }
-import ./syntax
+import ./syntax { IncludeKind }
 
 pub fn expand(
   edit files: Files,
@@ -75,7 +75,9 @@ pub fn expand(
   var chain = Chain.new(depth_limit, size_limit), assignments = List<Assignment>()
   spec var written_as: [Written] = []  // the line of each assignment
   var sources = List<Source>()
-  sources.push(chain.enter(edit files, top) catch problem { fail Error { problem, chain: [] } })
+  sources.push(chain.enter(edit files, top, :plain) catch problem {
+    fail Error { problem, chain: [] }
+  })
 
   while chain.next() is some(next) {
     invariant Chain.next.calls.size + chain.work_left() <= size_limit
@@ -111,8 +113,11 @@ pub fn expand(
 
     line = match next {
       :line(line) => line
-      :matched(name, origin) => {
-        sources.push(chain.enter(edit files, name) catch problem { fail error_at(origin, problem) })
+      :matched(name, kind, origin) => {
+        sources.push(chain.enter(edit files, name, kind) catch problem {
+          fail error_at(origin, problem)
+        })
+
         continue
       }
     }
@@ -122,21 +127,23 @@ pub fn expand(
       fail error_at(line.origin, :malformed(e.message))
     }
 
-    match statement {
-      :blank => {}
+    (path, kind) = match statement {
+      :blank => continue
       :assign(key, change) => {
         spec written_as = written_as + [line.written()]
         assignments.push(Assignment { key, change, origin: line.origin })
+        continue
       }
-      :include(path) | :include_if_exists(path) => {
-        is_optional = statement is :include_if_exists(_)
-        found = include(edit chain, edit files, line.file, path, is_optional) catch problem {
-          fail error_at(line.origin, problem)
-        }
-
-        if found is some(source) { sources.push(source) }
-      }
+      :include(path) => (path, IncludeKind.plain)
+      :include_if_exists(path) => (path, IncludeKind.optional)
+      :include_once(path) => (path, IncludeKind.once)
     }
+
+    found = include(edit chain, edit files, line.file, path, kind) catch problem {
+      fail error_at(line.origin, problem)
+    }
+
+    if found is some(source) { sources.push(source) }
   }
 
   // Nothing is unread now, so each line that assigns is the line of some assignment.
@@ -158,7 +165,7 @@ fn include(
   edit files: Files,
   file: Name,
   path: Str,
-  is_optional: Bool,
+  kind: IncludeKind,
 ) -> Source? fails Problem {
   proved require chain.is_at_line()
   claim chain.depth_limit == old chain.depth_limit and chain.size_limit == old chain.size_limit
@@ -174,7 +181,7 @@ fn include(
 
   claim every disk: Snapshot {
     if has_read_from(disk) and (old chain).is_on(disk) {
-      found = in_include(disk, file, path, is_optional, (old chain).steps(), old chain.depth_limit)
+      found = in_include(disk, file, path, kind, (old chain).steps(), old chain.depth_limit)
       if fails problem {
         (old chain).is_stopped_by(disk, found, problem)
       } else {
@@ -185,11 +192,11 @@ fn include(
 
   name = file.beside(path)
   if pattern_in(path) is some(pattern) {
-    chain.find_matches(edit files, name, pattern, is_optional)
-  } else if is_optional and files.is_absent(name) {
+    chain.find_matches(edit files, name, pattern, kind)
+  } else if kind == :optional and files.is_absent(name) {
     chain.source(:absent, name)
   } else {
-    chain.enter(edit files, name)
+    chain.enter(edit files, name, kind)
   }
 }
 

@@ -7,7 +7,7 @@ import ./names { Name }
 import ./origins { Place, chain_to, includes_in }
 import ./patterns { Pattern, pattern_in }
 import ./sources { Source, SourceKind }
-import ./syntax
+import ./syntax { IncludeKind }
 import ./values { Change }
 
 // How each name would be answered, if it were looked up, read or listed.
@@ -172,8 +172,9 @@ pub spec fn in_line(disk: Snapshot, name: Name, line: Str, here: [Step], limit: 
   match statement {
     :blank => []
     :assign(key, change) => [Finding { what: :assignment(key, change), chain }]
-    :include(path) => in_include(disk, name, path, false, here, limit)
-    :include_if_exists(path) => in_include(disk, name, path, true, here, limit)
+    :include(path) => in_include(disk, name, path, :plain, here, limit)
+    :include_if_exists(path) => in_include(disk, name, path, :optional, here, limit)
+    :include_once(path) => in_include(disk, name, path, :once, here, limit)
   }
 }
 
@@ -182,7 +183,7 @@ pub spec fn in_include(
   disk: Snapshot,
   file: Name,
   path: Str,
-  is_optional: Bool,
+  kind: IncludeKind,
   here: [Step],
   limit: Size,
 ) -> [Finding] {
@@ -190,8 +191,8 @@ pub spec fn in_include(
 
   name = file.beside(path)
   if pattern_in(path) is some(pattern) {
-    in_pattern(disk, name, pattern, is_optional, here, limit)
-  } else if is_optional and disk.absent.has(name) {
+    in_pattern(disk, name, pattern, kind, here, limit)
+  } else if kind == :optional and disk.absent.has(name) {
     [Finding { what: :source(:absent, name.text()), chain: places(here) }]
   } else {
     in_file(disk, name, here, limit)
@@ -203,7 +204,7 @@ pub spec fn in_pattern(
   disk: Snapshot,
   name: Name,
   pattern: Pattern,
-  is_optional: Bool,
+  kind: IncludeKind,
   here: [Step],
   limit: Size,
 ) -> [Finding] {
@@ -214,7 +215,7 @@ pub spec fn in_pattern(
   unmatched = [Finding { what: :source(:unmatched, name.text()), chain }]
   match disk.listing_of(folder) {
     :refused(problem) => [Finding { what: as_what(problem), chain }]
-    :found(none) if is_optional => unmatched
+    :found(none) if kind == :optional => unmatched
     :found(none) => [Finding { what: :problem(:unreadable(folder.text(), :missing)), chain }]
     :found(some(names)) => {
       matches = pattern.select(names)

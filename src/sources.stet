@@ -1,10 +1,11 @@
-// What a load picked up, and what it looked for in vain.
+// What a load picked up, what it looked for in vain, and what it skipped.
 import ./origins { Origin, Place, describe_file, includes_in }
 
 pub table SourceKind | words: Str {
   read               | "read"
   absent             | "no file"       // an optional file
   unmatched          | "no match for"  // a pattern, even if its optional folder is absent
+  skipped            | "skipped"       // a file that had been read when `include_once` asked
 }
 
 // The name is from the root. Only the top file has no include that led to it.

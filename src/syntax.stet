@@ -6,7 +6,11 @@ pub type Statement =
   | blank
   | include(path: Text)
   | include_if_exists(path: Text)
+  | include_once(path: Text)
   | assign(key: Text, change: Change)
+
+// An include's word: `include`, `include_if_exists` or `include_once`.
+pub type IncludeKind = plain | optional | once
 
 // The message never quotes the line, which may hold a secret.
 pub data Malformed { message: Text }
@@ -50,6 +54,7 @@ fn parse_statement(edit input: Scanner) -> Statement {
 
   if key == "include" { return :include(parse_path(edit input, key)) }
   if key == "include_if_exists" { return :include_if_exists(parse_path(edit input, key)) }
+  if key == "include_once" { return :include_once(parse_path(edit input, key)) }
   is_set = input.eat("=")
   if not is_set and not input.eat("+=") {
     fail Malformed { message: "expected = or += after the key" }

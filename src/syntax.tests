@@ -70,8 +70,15 @@ test "an optional include names one in the same way, and only that very word sta
   expect parse_line("{key} = 1") == sets(key, "1")
 }
 
+test "include_once names a path too, and only that very word starts one" {
+  expect parse_line("include_once a b.conf # shared") == :include_once("a b.conf")
+  expect parse_line(`include_once "#1.conf"`) == :include_once("#1.conf")
+  key = each("include_on", "include_once.a", "Include_once")
+  expect parse_line("{key} = 1") == sets(key, "1")
+}
+
 test "a star may only be in the last part of a path" {
-  word = each("include", "include_if_exists")
+  word = each("include", "include_if_exists", "include_once")
   expect complaint("{word} {each("*", "d/*", `"d/*b*"`, "d/* # a/b")}") == "accepted"
   expect complaint("{word} {each("*/a", "d/*/", "a*b/*", `"*/a"`, "*/../a")}")
     == "a * can only be in the last part of a path"
@@ -81,6 +88,11 @@ test "an optional include needs a path, and can't be a key" {
   expect complaint("include_if_exists") == "expected a path after include_if_exists"
   expect complaint("include_if_exists {each("= x", "+= [x]")}")
     == "include_if_exists takes no = or +="
+}
+
+test "include_once needs a path, and can't be a key" {
+  expect complaint("include_once") == "expected a path after include_once"
+  expect complaint("include_once {each("= x", "+= [x]")}") == "include_once takes no = or +="
 }
 
 fn complaint(line: Str) -> Text {
