@@ -1,7 +1,7 @@
 // The files that are being read: the top file, the one that it's including, and so on. They're in a
 // list and not on the call stack, so that the caller's depth limit is the only one.
 import ./errors { Problem }
-import ./files { FileId, Files, bytes_read }
+import ./files { FileId, Files, Version, bytes_read }
 import ./names { Name }
 import ./origins { Origin, Place, chain_to, includes_in }
 import ./pasting {
@@ -34,7 +34,7 @@ pub type Chain {
   claim every file in @open { file.label == file.name.text() }
 
 type OpenFile {
-  id: FileId,
+  version: Version,
   name: Name,
   label: Text,  // the name, as origins give it
   lines: List<Text>,
@@ -53,7 +53,7 @@ fn OpenFile.origin(self) -> Origin {
 
 // Says whether this is the file `name`, which was just found to have `id`.
 fn OpenFile.is_same(self, edit files: Files, name: Name, id: FileId) -> Bool fails Problem {
-  @name == name or (@id == id and files.still_has(@name, id))
+  @name == name or (@version.id == id and files.still_has(@name, id))
 }
 
 pub data Line { text: Text, file: Name, origin: Origin }
@@ -76,7 +76,7 @@ pub fn Chain.enter(edit self, edit files: Files, take name: Name, kind: IncludeK
 
   // A file that's already open is a cycle, by any name, unless it has gone from its own since then.
   claim every file in old @open {
-    if file.name == old name or (was_seen(old name, file.id) and not has_gone(file)) {
+    if file.name == old name or (was_seen(old name, file.version.id) and not has_gone(file)) {
       fails :cycle(_) or (fails problem and Files.identify failed problem)
     }
   }
@@ -87,12 +87,12 @@ pub fn Chain.enter(edit self, edit files: Files, take name: Name, kind: IncludeK
     any start, file in old @open {
       includes == places_of((old @open)[start..])
         and (file.name == old name
-          or (was_seen(file.name, file.id) and was_seen(old name, file.id)))
+          or (was_seen(file.name, file.version.id) and was_seen(old name, file.version.id)))
     }
   }
 
-  claim every Files.identify(_, looked_up) returned id {
-    if succeeds and looked_up == old name { ids_of(@open) == ids_of(old @open) + [id] }
+  claim every Files.identify(_, looked_up) returned version {
+    if succeeds and looked_up == old name { ids_of(@open) == ids_of(old @open) + [version.id] }
   }
 
   // Any other file is read, unless it's too deep.
@@ -123,31 +123,40 @@ pub fn Chain.enter(edit self, edit files: Files, take name: Name, kind: IncludeK
   }
 
   label = "{name}"
-  id = files.identify(name)
+  version = files.identify(name)
 
   // A cycle that closes just past the limit is still a cycle, and a higher limit wouldn't help.
   for start, file in @open {
-    invariant every Files.identify(_, looked_up) returned seen { looked_up != name or seen == id }
-    invariant every at in 0..start {
-      @open[at].name != name and (@open[at].id != id or has_gone(@open[at]))
+    invariant every Files.identify(_, looked_up) returned seen {
+      looked_up != name or seen.id == version.id
     }
 
-    if file.is_same(edit files, name, id) {
+    invariant every at in 0..start {
+      @open[at].name != name and (@open[at].version.id != version.id or has_gone(@open[at]))
+    }
+
+    // `include_once` knows a version even if its first name has gone, and a skip would hide the
+    // cycle.
+    is_known = kind == :once and file.version == version
+    if is_known or file.is_same(edit files, name, version.id) {
       fail :cycle(@open[start..].map(each => each.origin().place()))
     }
   }
 
   // This comes after the search for a cycle, since an open file has been read too.
-  if kind == :once and @already_read.has(edit files, name, id) { return @source(:skipped, name) }
+  if kind == :once and @already_read.has(edit files, name, version) {
+    return @source(:skipped, name)
+  }
+
   if @open.size > @depth_limit { fail :too_deep(label, @depth_limit) }
 
   contents = files.read(name, @bytes_left) else fail :too_large(label, @size_limit)
   @bytes_left -= contents.size
-  @already_read.add(name, id)
+  @already_read.add(name, version)
 
   lines = contents.lines().map(line => copy line)
   included_by = @open.last().map(parent => Frozen.of(parent.origin()))
-  @open.push(OpenFile { id, name, label, lines, lines_read: 0, included_by })
+  @open.push(OpenFile { version, name, label, lines, lines_read: 0, included_by })
 
   // The file's size and its source are found first, and then all that's now to come.
   spec chain = places((old self).steps())
@@ -311,26 +320,31 @@ spec fn places_of(open: [OpenFile]) -> [Place] {
   open.map(file => Place { file: file.label, line: file.lines_read })
 }
 
-spec fn was_seen(name: Name, id: FileId) -> Bool { Files.identify(_, name) returned id }
+spec fn was_seen(name: Name, id: FileId) -> Bool {
+  any Files.identify(_, looked_up) returned version { looked_up == name and version.id == id }
+}
 
 // The file's name was seen to lead to another file, or to none.
 spec fn has_gone(file: OpenFile) -> Bool {
   Files.identify(_, file.name) failed :unreadable(_, :missing)
-    or any Files.identify(_, name) returned id { name == file.name and id != file.id }
+    or any Files.identify(_, name) returned now { name == file.name and now.id != file.version.id }
 }
 
-spec fn ids_of(open: [OpenFile]) -> [FileId] { open.map(file => file.id) }
+spec fn ids_of(open: [OpenFile]) -> [FileId] { open.map(file => file.version.id) }
 
 // Each open file is the one that its name has on this disk.
 pub spec fn Chain.is_on(self, disk: Snapshot) -> Bool {
-  every file in @open { disk.id_of(file.name) == :found(file.id) }
+  every file in @open { disk.id_of(file.name) == :found(file.version.id) }
 }
 
 // The line at which each open file has stopped.
 pub spec fn Chain.steps(self) -> [Step] { steps_of(@open) }
 
 spec fn steps_of(open: [OpenFile]) -> [Step] {
-  open.map(file => Step { id: file.id, place: Place { file: file.label, line: file.lines_read } })
+  open.map(file => Step {
+    id: file.version.id,
+    place: Place { file: file.label, line: file.lines_read },
+  })
 }
 
 // All that's still to be found: in the rest of the current file, and then of each file above it.
@@ -345,7 +359,15 @@ spec fn rest_of(disk: Snapshot, open: [OpenFile], limit: Size) -> [Finding] {
   file = open.last() else return []
   above = open[..open.size - 1]
   in_matches_left(disk, file.matches, steps_of(open), limit)
-    + in_lines(disk, file.name, file.id, file.lines, file.lines_read, steps_of(above), limit)
+    + in_lines(
+      disk,
+      file.name,
+      file.version.id,
+      file.lines,
+      file.lines_read,
+      steps_of(above),
+      limit,
+    )
     + rest_of(disk, above, limit)
 }
 

@@ -37,8 +37,12 @@ pub fn Files.add_outside(edit self, take name: Name, take file: grants.Readable)
 // is removed or replaced, its id may be given to another.
 pub data FileId { device: Int, inode: Int }
 
+// A file as it was when it was looked up. The size and the time change if it's edited, and they
+// tell it from a later file that's given its id.
+pub data Version { id: FileId, size: Int, modified: system.FileTime }
+
 // Finds a file without reading it.
-pub fn Files.identify(edit self, name: Name) -> FileId fails Problem {
+pub fn Files.identify(edit self, name: Name) -> Version fails Problem {
   claim never uses files except [grants.Readable.stat, grants.Readable.open, io.File.stat]
   claim if not name.is_in_root() and not (old @outside).has(name) {
     fails :outside_root(_) and grants.Readable.stat never called
@@ -51,10 +55,10 @@ pub fn Files.identify(edit self, name: Name) -> FileId fails Problem {
 
   claim before grants.Readable.open(handle, below) { (old self).leads_to(name, handle, below) }
 
-  // The id is the disk's own, of an ordinary file and not of a link to it.
+  // The version is the disk's own, of an ordinary file and not of a link to it.
   claim if succeeds {
-    (last grants.Readable.stat returned some(stat) and is_id_of(result, stat))
-      or (last io.File.stat returned stat and is_id_of(result, stat))
+    (last grants.Readable.stat returned some(stat) and is_version_of(result, stat))
+      or (last io.File.stat returned stat and is_version_of(result, stat))
   }
 
   // A name that may be read is only refused if the disk fails, or has no ordinary file there.
@@ -83,7 +87,11 @@ pub fn Files.identify(edit self, name: Name) -> FileId fails Problem {
 
   // Reading a named pipe could wait forever.
   match stat.kind {
-    :file => FileId { device: stat.device, inode: stat.inode }
+    :file => Version {
+      id: FileId { device: stat.device, inode: stat.inode },
+      size: stat.size,
+      modified: stat.modified,
+    }
     :folder => fail :unreadable(path, :is_folder)
     else => fail :unreadable(path, :not_file)
   }
@@ -92,8 +100,8 @@ pub fn Files.identify(edit self, name: Name) -> FileId fails Problem {
 // Says whether `name` still leads to the file with this id. A file that's replaced gets a new id,
 // and the disk may give its old one to another file.
 pub fn Files.still_has(edit self, name: Name, id: FileId) -> Bool fails Problem {
-  id_now = @identify(name) catch :unreadable(_, :missing) { return false }
-  id_now == id
+  now = @identify(name) catch :unreadable(_, :missing) { return false }
+  now.id == id
 }
 
 // Only `open` sees where a link leads. It's kept for links, since a handle that's restricted to
@@ -257,8 +265,11 @@ spec fn Files.leads_to(self, name: Name, handle: grants.Readable, below: Str) ->
   }
 }
 
-spec fn is_id_of(id: FileId, stat: io.Stat) -> Bool {
-  stat.kind == :file and id == FileId { device: stat.device, inode: stat.inode }
+spec fn is_version_of(version: Version, stat: io.Stat) -> Bool {
+  stat.kind == :file
+    and version.id == FileId { device: stat.device, inode: stat.inode }
+    and version.size == stat.size
+    and version.modified == stat.modified
 }
 
 // All that the disk has handed over so far, from files and from listings.

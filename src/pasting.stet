@@ -37,7 +37,7 @@ spec fn Snapshot.listing_of(self, folder: Name) -> Listing {
 // Every answer so far has been this disk's. Some disk is like that, unless one name has had two
 // different answers, as when a file is rewritten between two includes of it.
 pub spec fn has_read_from(disk: Snapshot) -> Bool {
-  (every Files.identify(_, name) returned id { disk.id_of(name) == :found(id) })
+  (every Files.identify(_, name) returned version { disk.id_of(name) == :found(version.id) })
     and (every Files.identify(_, name) failed problem { disk.id_of(name) == :refused(problem) })
     and (every Files.read(_, name, max_bytes) returned contents {
       disk.text_of(name) is :found(text)

@@ -1,8 +1,9 @@
 // Loads a config while a deploy replaces its files, each by renaming a new file over it.
+import file_details
 import io
 import layers { Place }
-import system { At, Stat }
-import ./helpers { load, load_error, new_loader }
+import system { At, FileTime, Stat }
+import ./helpers { load, load_error, make_link, new_loader }
 
 with layers
 
@@ -125,6 +126,82 @@ test "a file that grows during a load counts as it was when it was read" {
   }
 }
 
+// In the next tests, calls 2 and 3 find b.conf and read it. Call 4 starts the next include.
+fn write_deploy(top: Str) {
+  layers.fake_folder("config", [("a.conf", top), ("b.conf", "n += [b]"), ("c.conf", "n += [c]")])
+  layers.fake_folder("new", [("b.conf", "n += [B]"), ("c.conf", "n += [C]")])
+}
+
+fn replacing(name: Str, at: Int) -> Deploy { Deploy { replacements: [Replacement { name, at }] } }
+
+test "a file that's replaced still counts as read under the name that it was read by" {
+  write_deploy("{each("include", "include_once")} b.conf\ninclude_once b.conf")
+  (at, item) = each((3, "B"), (4, "b"))
+  expect load_during(replacing("b.conf", at)).list("n") == [item]
+}
+
+test "by another name, its old version is still skipped, and its new one is read once" {
+  write_deploy("include b.conf\ninclude_once hard.conf\n" + "include_once link.conf\n".repeat(2))
+  file_details.make_hard_link("config/b.conf", "config/hard.conf")
+  make_link("link.conf", "b.conf")
+  expect load_during(replacing("b.conf", 4)).list("n") == ["b", "B"]
+}
+
+test "a name that was only skipped is read once it has a new file" {
+  write_deploy("include b.conf\n" + "include_once c.conf\n".repeat(2))
+  io.remove("config/c.conf")
+  file_details.make_hard_link("config/b.conf", "config/c.conf")
+  expect load_during(replacing("c.conf", 5)).list("n") == ["b", "C"]
+}
+
+test "a file that's given the inode of one that was read isn't skipped" {
+  write_deploy("include b.conf\ninclude_once c.conf")
+  deploy = Deploy {
+    replacements: [Replacement { name: "b.conf", at: 4 }, Replacement { name: "c.conf", at: 4 }],
+    reuses_inodes: true,
+  }
+
+  expect load_during(deploy).list("n") == ["b", "C"]
+}
+
+fn stat_of(path: Path) -> Stat { io.stat(path) else panic("the test wrote it") }
+
+test "if the size or the time differs, the name that was read says whether it's the same file" {
+  write_deploy("include b.conf\ninclude_once c.conf")
+  stat = stat_of("config/b.conf")
+  changed = each(Stat { ..stat, size: 9 }, Stat { ..stat, modified: FileTime.from_seconds(1) })
+
+  // These answer for a.conf, b.conf, c.conf, and then b.conf again.
+  for answer in [stat_of("config/a.conf"), stat, changed] { Fs.stat_path.answer_next(:ok(answer)) }
+  match each("edited", "removed", "unknown") {
+    "edited" => expect load("a.conf").list("n") == ["b"]
+    "removed" => {
+      Fs.stat_path.answer_next(:failed(:missing))
+      expect load("a.conf").list("n") == ["b", "c"]
+    }
+    else => {
+      Fs.stat_path.answer_next(:failed(:other))
+      expect load_error("a.conf").problem == :unreadable("b.conf", :other)
+    }
+  }
+}
+
+test "a file that was read and then removed is missing, and not skipped" {
+  write_deploy("include b.conf\ninclude_once b.conf")
+  Fs.stat_path.answer_next(:ok(stat_of("config/a.conf")))
+  Fs.stat_path.answer_next(:ok(stat_of("config/b.conf")))
+  Fs.stat_path.answer_next(:failed(:missing))
+  expect "{load_error("a.conf")}" == "a.conf:2: can't read b.conf: no such file or folder"
+}
+
+test "a skip doesn't hide a cycle through a file that has gone from its first name" {
+  layers.fake_folder("config", [("a.conf", "include_once hard.conf")])
+  layers.fake_folder("new", [("a.conf", "")])
+  file_details.make_hard_link("config/a.conf", "config/hard.conf")
+  chain: List<Place> = [Place { file: "a.conf", line: 1 }]
+  expect load_during(replacing("a.conf", 2)) fails layers.Error { problem: :cycle(chain), chain }
+}
+
 const names: List<Text> = ["a.conf", "b.conf", "c.conf"]
 
 type FileIndex = Int where 0 <= it <= 2
@@ -138,10 +215,11 @@ fn outcome(take deploy: Deploy, depth_limit: Size) -> Text {
 }
 
 test "a deploy that changes no line changes no load" (files: [File; 3]) {
+  word = each("include", "include_once")
   var replacements = List<Replacement>()
   for index, file in files {
     name = names[index]
-    includes = file.includes.map(other => "include {names[other]}").join("\n")
+    includes = file.includes.map(other => "{word} {names[other]}").join("\n")
     for folder in ["config", "new"] {
       layers.fake_folder(folder, [(name, "seen += [{name}]\n{includes}")])
     }
