@@ -93,6 +93,32 @@ started=$(date +%s)
 test $(($(date +%s) - started)) -le 5
 test "$(head -n 1 explained)" = "all = [$(seq -s ', ' 10000 19999)]"
 
+echo 'n += [a]' > config/a.conf
+ln config/a.conf config/hard.conf
+cp config/a.conf config/copy.conf
+printf 'include_once %s.conf\n' a alias hard copy > config/top.conf
+check 0 'read top.conf
+read a.conf (included by top.conf:1)
+skipped alias.conf (included by top.conf:2)
+skipped hard.conf (included by top.conf:3)
+read copy.conf (included by top.conf:4)' top.conf --sources
+
+mkdir config/roles
+awk 'BEGIN {
+  for (n = 10000; n < 30000; n++) {
+    file = "config/roles/" n ".conf"
+    print "include_once ../common.conf\nall += [" n "]" > file
+    close(file)
+  }
+}'
+echo 'all += [common]' > config/common.conf
+echo 'include_once roles/*.conf' > config/top.conf
+started=$(date +%s)
+./why config top.conf all > explained
+test $(($(date +%s) - started)) -le 5
+test "$(head -n 1 explained)" = "all = [common, $(seq -s ', ' 10000 29999)]"
+test "$(./why config top.conf --sources | grep -c '^skipped common.conf ')" = 19999
+
 awk 'BEGIN { for (n = 1; n <= 500000; n++) print "key" n " = " n "\nall += [" n "]" }' > config/long.conf
 check 0 'key500000 = 500000
   long.conf:999999 set it to 500000' long.conf key500000 --size-limit 20000000

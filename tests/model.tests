@@ -85,6 +85,8 @@ type Line =
   | include(Name)
   | include_if_exists(Name)
   | include_matches(Pattern, is_optional: Bool)
+  | include_once(Name)
+  | include_matches_once(Pattern)
   | set_text(Key, Word)
   | set_list(Key, Words)
   | extend(Key, Words)
@@ -122,6 +124,8 @@ fn Folder.contents_of(self, file: File) -> Text {
     :include_if_exists(name) => "include_if_exists {file.way_to_root}{name.path}"
     :include_matches(pattern, false) => "include {file.way_to_root}{pattern.path}"
     :include_matches(pattern, true) => "include_if_exists {file.way_to_root}{pattern.path}"
+    :include_once(name) => "include_once {file.way_to_root}{name.path}"
+    :include_matches_once(pattern) => "include_once {file.way_to_root}{pattern.path}"
     :set_text(key, word) => "{key} = {word.spelling}"
     :set_list(key, words) => "{key} = [{words.map(word => word.spelling).join(", ")}]"
     :extend(key, words) => "{key} += [{words.map(word => word.spelling).join(",")}]"
@@ -165,9 +169,14 @@ fn refusal(steps: [Step], take problem: layers.Problem) -> layers.Error {
   layers.Error { problem, chain: chain_of(steps) }
 }
 
-// The size of each file and listing that a load has read, the most that they may add up to, and
-// what it has picked up.
-data Meter { sizes: List<Int> = [], limit: Size = 4_000_000, sources: List<Source> = [] }
+// The size of each file and listing that a load has read, the most that they may add up to, what
+// it has picked up, and which files it has read.
+data Meter {
+  sizes: List<Int> = [],
+  limit: Size = 4_000_000,
+  sources: List<Source> = [],
+  files: List<File> = [],
+}
 
 fn Meter.add(edit self, steps: [Step], name: Str, size: Int) {
   @sizes.push(size)
@@ -201,6 +210,7 @@ fn paste(
   steps: [Step],
   limit: Int,
   edit meter: Meter,
+  is_once: Bool = false,
 ) -> List<(Line, Chain)> {
   // The paths in a file that's named from outside the root start outside it too.
   if steps.last()?.name == :escape { fail refusal(steps, :outside_root("../{name.path}")) }
@@ -214,10 +224,16 @@ fn paste(
     fail refusal(steps, :cycle(chain_of(steps[start..])))
   }
 
+  if is_once and meter.files.has(file) {
+    meter.sources.push((:skipped, name.path, chain_of(steps)))
+    return []
+  }
+
   if steps.size > limit { fail refusal(steps, :too_deep(name.path, limit)) }
 
   meter.add(steps, name.path, folder.contents_of(file).size)
   meter.sources.push((:read, name.path, chain_of(steps)))
+  meter.files.push(file)
 
   var pasted = List<(Line, Chain)>()
   for index, line in folder.lines_of(file) {
@@ -230,6 +246,13 @@ fn paste(
       :include_matches(pattern, is_optional) => {
         for other in matches_of(pattern, is_optional, here, edit meter) {
           pasted.append(paste(folder, other, here, limit, edit meter))
+        }
+      }
+      :include_once(other) =>
+        pasted.append(paste(folder, other, here, limit, edit meter, is_once: true))
+      :include_matches_once(pattern) => {
+        for other in matches_of(pattern, false, here, edit meter) {
+          pasted.append(paste(folder, other, here, limit, edit meter, is_once: true))
         }
       }
       :malformed => fail refusal(here, :malformed("the list isn't closed on this line"))
@@ -352,10 +375,12 @@ fn comes_after(name: Name, file: File) -> Bool { Int(file) < Int(name.file else 
 fn descending(lines: [Line], file: File, next: Line) -> List<Line> {
   var sound = lines.map(line => match line {
     :include_if_exists(:gone) | :include_matches(:gone, true) => line
-    :include(name) | :include_if_exists(name) if not comes_after(name, file) => next
-    :include_matches(pattern, _) if pattern.listing() is none => next
-    :include_matches(pattern, _) if not pattern.matches().all(name => comes_after(name, file)) =>
+    :include(name) | :include_if_exists(name) | :include_once(name)
+      if not comes_after(name, file) => next
+    :include_matches(pattern, _) | :include_matches_once(pattern) if pattern.listing() is none =>
       next
+    :include_matches(pattern, _) | :include_matches_once(pattern)
+      if not pattern.matches().all(name => comes_after(name, file)) => next
     :malformed => next
     else => line
   })
@@ -367,10 +392,11 @@ fn descending(lines: [Line], file: File, next: Line) -> List<Line> {
 test "every way that three files can include each other loads as the model says" {
   targets = each([Name.top, :base, :env], [Name.hard_link, :link, :folder_link])
   graph = each(0..512)
+  is_once = each(false, true)
   lines = List.filled_by(3, from => {
     List.filled_by(3, to => {
       if (graph >> (from * 3 + to)) & 1 == 1 {
-        Line.include(targets[to])
+        if is_once { Line.include_once(targets[to]) } else { :include(targets[to]) }
       } else {
         :extend(:a, [Word.all[to]])
       }
@@ -418,6 +444,28 @@ test "every pattern and optional include loads as the model says, in every file"
     env: [lines[2]],
     host: [lines[3]],
     private: [lines[4]],
+    allows_link_out: is_allowed,
+    allows_escape: is_allowed,
+  }
+
+  write(folder)
+  for limit in 1..=2 { expect actual(folder, limit) == model(folder, limit) }
+}
+
+test "every include_once loads as the model says, after an include of any name" {
+  line = if each(true, false) {
+    Line.include_once(each(Name.all))
+  } else {
+    :include_matches_once(each(Pattern.all))
+  }
+
+  is_allowed = each(true, false)
+  folder = Folder {
+    top: [:include(each(Name.all)), line, :include(:host), line],
+    base: [:extend(:a, [:plain])],
+    env: [:extend(:a, [:number])],
+    host: [:extend(:a, [:spaced]), line],
+    private: [:extend(:a, [:quoted])],
     allows_link_out: is_allowed,
     allows_escape: is_allowed,
   }
