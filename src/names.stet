@@ -9,6 +9,8 @@ pub type Name { is_absolute: Bool, climbs: Size, parts: List<Text> }
     part != "" and part != "." and part != ".." and not part.has('/')
   }
 
+  claim not @is_absolute or @climbs == 0
+
 // Resolves a path that the caller gave.
 pub fn from_root(path: Str) -> Name {
   claim terminates
@@ -133,4 +135,53 @@ proof fn split_undoes_join(parts: [[u8]]) {
 
 proof fn repeat_starts_with(part: Str, count: Int) {
   claim if count > 0 { part.bytes.repeat(count).starts_with(part) }
+}
+
+// A name's text is enough to remember it by.
+pub proof fn text_resolves(name: Name) {
+  claim from_root(name.text()) == name
+
+  start = Spot { is_absolute: name.is_absolute, climbs: name.climbs }
+  joined = name.parts.join("/")
+  walks_down(start, name.parts)
+  if not name.parts.is_empty() { split_undoes_join(name.parts) }
+  prove walked(start, joined.parts('/')) == name.spot()
+  if name.is_absolute {
+    parts_join([], '/', joined)
+    prove name.text().parts('/') == [""] + joined.parts('/')
+  } else if name.climbs > 0 {
+    walks_up(0, name.climbs, joined)
+  }
+
+  prove destination(Spot {}, name.text()) == name.spot()
+}
+
+proof fn walks_down(from: Spot, parts: [[u8]]) {
+  require every part in parts { part != "" and part != "." and part != ".." }
+  claim walked(from, parts) == Spot { ..from, parts: from.parts + parts }
+
+  if parts.first() is some(part) {
+    walks_down(Spot { ..from, parts: from.parts + [part] }, parts[1..])
+  }
+}
+
+proof fn walks_up(climbed: Int, count: Int, rest: [u8]) {
+  require count >= 0
+  claim walked(Spot { climbs: climbed }, ("../".bytes.repeat(count) + rest).parts('/'))
+    == walked(Spot { climbs: climbed + count }, rest.parts('/'))
+
+  if count > 0 {
+    more = "../".bytes.repeat(count - 1) + rest
+    repeat_from_front("../", count)
+    prove "../".bytes.repeat(count) + rest == "..".bytes + ['/'] + more
+    parts_join("..", '/', more)
+    walks_up(climbed + 1, count - 1, rest)
+  }
+}
+
+proof fn repeat_from_front(part: [u8], count: Int) {
+  require count > 0
+  claim part.repeat(count) == part + part.repeat(count - 1)
+
+  if count > 1 { repeat_from_front(part, count - 1) }
 }
