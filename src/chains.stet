@@ -6,7 +6,7 @@ import ./names { Name }
 import ./origins { Origin, Place, chain_to, includes_in }
 import ./pasting {
   Finding, Snapshot, Step, as_limited, as_picked_up, as_what, has_read_from, in_file, in_line,
-  in_lines, in_matches, in_pattern, only_sources, places,
+  in_lines, in_matches, in_pattern, only_sources, places, without_repeats, in_contents,
 }
 import ./patterns { Pattern }
 import ./repeats { ReadFiles }
@@ -18,7 +18,7 @@ pub type Chain {
   pub readonly size_limit: Size,
   pub readonly bytes_left: Size,  // what the files that have been read leave of the size limit
   open: List<OpenFile>,
-  already_read: ReadFiles,
+  pub readonly already_read: ReadFiles,
 }
   claim @open.size <= @depth_limit + 1
 
@@ -87,23 +87,27 @@ pub fn Chain.enter(edit self, edit files: Files, take name: Name, kind: IncludeK
     any start, file in old @open {
       includes == places_of((old @open)[start..])
         and (file.name == old name
+          or (kind == :once and Files.identify(_, old name) returned file.version)
           or (was_seen(file.name, file.version.id) and was_seen(old name, file.version.id)))
     }
   }
 
   claim every Files.identify(_, looked_up) returned version {
-    if succeeds and looked_up == old name { ids_of(@open) == ids_of(old @open) + [version.id] }
+    if succeeds and result.kind != :skipped and looked_up == old name {
+      ids_of(@open) == ids_of(old @open) + [version.id]
+    }
   }
 
-  // Any other file is read, unless it's too deep.
+  // Any other file is read, unless it's too deep or `include_once` skips it.
   claim fails :cycle(_)
+    or (kind == :once and succeeds and result.kind == :skipped)
     or (fails problem and Files.identify failed problem)
     or if old @open.size <= old @depth_limit { Files.read called } else { fails :too_deep(_, _) }
 
   // What's found in the file comes before all that was still to come.
   claim every disk: Snapshot {
     if has_read_from(disk) and (old self).is_on(disk) {
-      found = in_file(disk, old name, (old self).steps(), old @depth_limit)
+      found = in_file(disk, old name, kind, (old self).steps(), old @depth_limit)
       if fails problem {
         (old self).is_stopped_by(disk, found, problem)
       } else {
@@ -122,6 +126,7 @@ pub fn Chain.enter(edit self, edit files: Files, take name: Name, kind: IncludeK
     }
   }
 
+  spec chain = places(@steps())
   label = "{name}"
   version = files.identify(name)
 
@@ -139,13 +144,43 @@ pub fn Chain.enter(edit self, edit files: Files, take name: Name, kind: IncludeK
     // cycle.
     is_known = kind == :once and file.version == version
     if is_known or file.is_same(edit files, name, version.id) {
+      prove every disk: Snapshot {
+        if has_read_from(disk) and @is_on(disk) {
+          in_file(disk, name, kind, @steps(), @depth_limit)
+            == [Finding { what: :cycle(chain[start..]), chain }]
+        }
+      }
+
       fail :cycle(@open[start..].map(each => each.origin().place()))
     }
   }
 
+  prove was_seen(name, version.id)
+  prove every Files.identify(_, looked_up) returned seen {
+    looked_up != name or seen.id == version.id
+  }
+
+  prove every file in @open {
+    file.name != name and (not was_seen(name, file.version.id) or has_gone(file))
+  }
+
   // This comes after the search for a cycle, since an open file has been read too.
   if kind == :once and @already_read.has(edit files, name, version) {
+    prove every disk: Snapshot {
+      if has_read_from(disk) and @is_on(disk) {
+        @unrepeated(in_file(disk, name, kind, @steps(), @depth_limit) + @to_come(disk))
+          == [Finding { what: :source(:skipped, label), chain }] + @unrepeated(@to_come(disk))
+      }
+    }
+
     return @source(:skipped, name)
+  }
+
+  prove every disk: Snapshot {
+    if has_read_from(disk) and @is_on(disk) {
+      @unrepeated(in_file(disk, name, kind, @steps(), @depth_limit) + @to_come(disk))
+        == @unrepeated(in_contents(disk, name, version.id, @steps(), @depth_limit) + @to_come(disk))
+    }
   }
 
   if @open.size > @depth_limit { fail :too_deep(label, @depth_limit) }
@@ -159,15 +194,56 @@ pub fn Chain.enter(edit self, edit files: Files, take name: Name, kind: IncludeK
   @open.push(OpenFile { version, name, label, lines, lines_read: 0, included_by })
 
   // The file's size and its source are found first, and then all that's now to come.
-  spec chain = places((old self).steps())
   prove includes_in(included_by) == chain
   prove every disk: Snapshot {
     if has_read_from(disk) and (old self).is_on(disk) {
-      in_file(disk, old name, (old self).steps(), @depth_limit) + (old self).to_come(disk)
+      in_contents(disk, old name, version.id, (old self).steps(), @depth_limit)
+          + (old self).to_come(disk)
         == [Finding { what: :intake(old name, contents.size), chain }]
           + [Finding { what: :source(:read, label), chain }]
+          + [Finding { what: :opened(version.id), chain }]
           + @to_come(disk)
     }
+  }
+
+  prove every disk: Snapshot {
+    if has_read_from(disk) and (old self).is_on(disk) {
+      (old self).unrepeated(
+        in_file(disk, old name, kind, (old self).steps(), @depth_limit) + (old self).to_come(disk)
+      )
+        == [Finding { what: :intake(old name, contents.size), chain }]
+          + [Finding { what: :source(:read, label), chain }]
+          + @unrepeated(@to_come(disk))
+    }
+  } by {
+    pasting.after_reading(
+      old name,
+      contents.size,
+      version.id,
+      chain,
+      @to_come(disk),
+      (old @already_read).ids(),
+    )
+  }
+
+  prove every disk: Snapshot {
+    only_sources(
+      [Finding { what: :intake(old name, contents.size), chain }]
+        + [Finding { what: :source(:read, label), chain }]
+        + @unrepeated(@to_come(disk))
+    )
+      == [Finding { what: :source(:read, label), chain }]
+        + only_sources(@unrepeated(@to_come(disk)))
+  }
+
+  prove every disk: Snapshot {
+    as_limited(
+      [Finding { what: :intake(old name, contents.size), chain }]
+        + [Finding { what: :source(:read, label), chain }]
+        + @unrepeated(@to_come(disk)),
+      old @bytes_left,
+      @size_limit,
+    ) == @limited(@to_come(disk))
   }
 
   Source { kind: :read, name: label, included_by }
@@ -223,7 +299,7 @@ pub fn Chain.find_matches(
   prove @steps() == (old self).steps()
   prove every disk: Snapshot {
     @to_come(disk)
-      == in_matches(disk, listed_folder, matches, 0, @steps(), @depth_limit)
+      == in_matches(disk, listed_folder, matches, 0, kind, @steps(), @depth_limit)
         + (old self).to_come(disk)
   }
 
@@ -251,7 +327,7 @@ pub fn Chain.source(self, kind: SourceKind, name: Name) -> Source {
 pub fn Chain.next(edit self) -> Next? {
   claim terminates
   claim @depth_limit == old @depth_limit and @size_limit == old @size_limit
-  claim @bytes_left == old @bytes_left
+  claim @bytes_left == old @bytes_left and identical(@already_read, old @already_read)
   claim if result is some(:line(line)) { includes_in(line.origin.included_by).size <= @depth_limit }
 
   // The line's file is still open, and so is each file that led to it.
@@ -270,7 +346,8 @@ pub fn Chain.next(edit self) -> Next? {
     (old self).to_come(disk) == match result {
       some(:line(line)) =>
         in_line(disk, line.file, line.text, @steps(), @depth_limit) + @to_come(disk)
-      some(:matched(name, _, _)) => in_file(disk, name, @steps(), @depth_limit) + @to_come(disk)
+      some(:matched(name, kind, _)) =>
+        in_file(disk, name, kind, @steps(), @depth_limit) + @to_come(disk)
       none => []
     }
   }
@@ -332,9 +409,10 @@ spec fn has_gone(file: OpenFile) -> Bool {
 
 spec fn ids_of(open: [OpenFile]) -> [FileId] { open.map(file => file.version.id) }
 
-// Each open file is the one that its name has on this disk.
+// Each file that's open or has been read is the one that its name has on this disk.
 pub spec fn Chain.is_on(self, disk: Snapshot) -> Bool {
-  every file in @open { disk.id_of(file.name) == :found(file.version.id) }
+  @already_read.is_on(disk)
+    and every file in @open { disk.id_of(file.name) == :found(file.version.id) }
 }
 
 // The line at which each open file has stopped.
@@ -350,9 +428,14 @@ spec fn steps_of(open: [OpenFile]) -> [Step] {
 // All that's still to be found: in the rest of the current file, and then of each file above it.
 pub spec fn Chain.to_come(self, disk: Snapshot) -> [Finding] { rest_of(disk, @open, @depth_limit) }
 
-// What's found, as far as the bytes that are left allow.
+// What's found, with a skip in the place of each file that's not to be read again.
+pub spec fn Chain.unrepeated(self, found: [Finding]) -> [Finding] {
+  without_repeats(found, @already_read.ids())
+}
+
+// The same, as far as the bytes that are left allow.
 pub spec fn Chain.limited(self, found: [Finding]) -> [Finding] {
-  as_limited(found, @bytes_left, @size_limit)
+  as_limited(@unrepeated(found), @bytes_left, @size_limit)
 }
 
 spec fn rest_of(disk: Snapshot, open: [OpenFile], limit: Size) -> [Finding] {
@@ -373,7 +456,7 @@ spec fn rest_of(disk: Snapshot, open: [OpenFile], limit: Size) -> [Finding] {
 
 spec fn in_matches_left(disk: Snapshot, matches: Matches?, here: [Step], limit: Size) -> [Finding] {
   all = matches else return []
-  in_matches(disk, all.folder, all.names, all.taken, here, limit)
+  in_matches(disk, all.folder, all.names, all.taken, all.kind, here, limit)
 }
 
 spec fn OpenFile.matches_left(self) -> Int {
@@ -399,7 +482,7 @@ pub spec fn Chain.carries_on(
   picked_up = if source is some(one) { as_picked_up([one]) } else { [] }
   @is_on(disk)
     and @limited(@to_come(disk)) == was.limited(all)
-    and picked_up + only_sources(@to_come(disk)) == only_sources(all)
+    and picked_up + only_sources(@unrepeated(@to_come(disk))) == only_sources(was.unrepeated(all))
 }
 
 // The first thing that's `found` by the current line's include is this problem.

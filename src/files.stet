@@ -48,6 +48,8 @@ pub fn Files.identify(edit self, name: Name) -> Version fails Problem {
     fails :outside_root(_) and grants.Readable.stat never called
   }
 
+  claim never fails :cycle(_)
+
   // The file that's identified is the one that `read` will read.
   claim before grants.Readable.stat(handle, below) {
     (old self).leads_to(name, handle, below) or Files.stat_in_root failed _
@@ -239,6 +241,8 @@ fn read_within(handle: grants.Readable, below: Str, max_bytes: Size) -> Text? {
 // The handle says `denied` both of a link that leaves the root and of a file's permissions. An
 // operator can rule out the second, if we point to the link.
 fn Files.problem_in_root(self, path: Str, error: io.Error) -> Problem {
+  claim result is :link_refused(_) | :unreadable(_, _)
+
   if error.reason is :denied and @has_link(path) { return :link_refused(path) }
   :unreadable(path, error.reason)
 }

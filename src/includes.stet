@@ -106,7 +106,7 @@ pub fn expand(
 
     invariant every disk: Snapshot {
       if has_read_from(disk) {
-        as_picked_up(sources) + only_sources(chain.to_come(disk))
+        as_picked_up(sources) + only_sources(chain.unrepeated(chain.to_come(disk)))
           == picked_up_by(disk, top, depth_limit)
       }
     }

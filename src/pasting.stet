@@ -58,6 +58,8 @@ pub spec type What =
   | problem(Problem)
   | intake(name: Name, size: Int)  // A file or a listing comes before what's found in it.
   | source(kind: SourceKind, name: Text)
+  | opened(FileId)                            // From here on, this file has been read.
+  | once(name: Text, id: FileId, count: Int)  // The next `count` findings are this file's.
 
 pub spec fn as_what(problem: Problem) -> What {
   if problem is :cycle(includes) { :cycle(includes) } else { :problem(problem) }
@@ -87,6 +89,23 @@ pub spec fn stops_at(findings: [Finding], error: Error) -> Bool {
     and findings[at] == Finding { what: as_what(error.problem), chain: error.chain }
 }
 
+// Puts a skip in the place of all that's found in a file that `include_once` asks for, if that file
+// has been read by then. Those with an id in `read_ids` have been from the start.
+pub spec fn without_repeats(found: [Finding], read_ids: [FileId]) -> [Finding] {
+  decreases found.size
+
+  first = found.first() else return []
+  rest = found[1..]
+  match first.what {
+    :opened(id) => without_repeats(rest, if read_ids.has(id) { read_ids } else { read_ids + [id] })
+    :once(name, id, count) if read_ids.has(id) and 0 <= count <= rest.size => [
+      Finding { ..first, what: :source(:skipped, name) },
+    ] + without_repeats(rest[count..], read_ids)
+    :once(_, _, _) => without_repeats(rest, read_ids)
+    else => [first] + without_repeats(rest, read_ids)
+  }
+}
+
 // Takes each file's or listing's size from the `left` bytes that remain of the limit, and leaves
 // the assignments and faults. The first that doesn't fit is a problem, and nothing is found after
 // that.
@@ -103,12 +122,16 @@ pub spec fn as_limited(found: [Finding], left: Int, limit: Size) -> [Finding] {
 
 // All that a load of `top` should find.
 pub spec fn in_load(disk: Snapshot, top: Name, depth_limit: Size, size_limit: Size) -> [Finding] {
-  as_limited(in_file(disk, top, [], depth_limit), size_limit, size_limit)
+  as_limited(
+    without_repeats(in_file(disk, top, :plain, [], depth_limit), []),
+    size_limit,
+    size_limit,
+  )
 }
 
 // All that it should pick up, if it succeeds.
 pub spec fn picked_up_by(disk: Snapshot, top: Name, depth_limit: Size) -> [Finding] {
-  only_sources(in_file(disk, top, [], depth_limit))
+  only_sources(without_repeats(in_file(disk, top, :plain, [], depth_limit), []))
 }
 
 // A line on the way down from the top file, and the file that it's in.
@@ -117,8 +140,14 @@ pub data Step { id: FileId, place: Place }
 pub spec fn places(steps: [Step]) -> [Place] { steps.map(step => step.place) }
 
 // All that's found in the file `name`, which the includes in `above` led to.
-pub spec fn in_file(disk: Snapshot, name: Name, above: [Step], limit: Size) -> [Finding] {
-  decreases (max(limit + 1 - above.size, 0), 0, 0)
+pub spec fn in_file(
+  disk: Snapshot,
+  name: Name,
+  kind: IncludeKind,
+  above: [Step],
+  limit: Size,
+) -> [Finding] {
+  decreases (max(limit + 1 - above.size, 0), 0, 1)
 
   chain = places(above)
   id = match disk.id_of(name) {
@@ -130,6 +159,25 @@ pub spec fn in_file(disk: Snapshot, name: Name, above: [Step], limit: Size) -> [
     return [Finding { what: :cycle(chain[start..]), chain }]
   }
 
+  found = in_contents(disk, name, id, above, limit)
+  if kind == :once {
+    [Finding { what: :once(name.text(), id, found.size), chain }] + found
+  } else {
+    found
+  }
+}
+
+// All that's found by reading a file that exists and closes no cycle.
+pub spec fn in_contents(
+  disk: Snapshot,
+  name: Name,
+  id: FileId,
+  above: [Step],
+  limit: Size,
+) -> [Finding] {
+  decreases (max(limit + 1 - above.size, 0), 0, 0)
+
+  chain = places(above)
   if above.size > limit {
     return [Finding { what: :problem(:too_deep(name.text(), limit)), chain }]
   }
@@ -137,6 +185,7 @@ pub spec fn in_file(disk: Snapshot, name: Name, above: [Step], limit: Size) -> [
   match disk.text_of(name) {
     :found(text) => [Finding { what: :intake(name, text.size), chain }]
       + [Finding { what: :source(:read, name.text()), chain }]
+      + [Finding { what: :opened(id), chain }]
       + in_lines(disk, name, id, text.lines(), 0, above, limit)
     :refused(problem) => [Finding { what: as_what(problem), chain }]
   }
@@ -195,7 +244,7 @@ pub spec fn in_include(
   } else if kind == :optional and disk.absent.has(name) {
     [Finding { what: :source(:absent, name.text()), chain: places(here) }]
   } else {
-    in_file(disk, name, here, limit)
+    in_file(disk, name, kind, here, limit)
   }
 }
 
@@ -223,25 +272,45 @@ pub spec fn in_pattern(
         + if matches.is_empty() {
           unmatched
         } else {
-          in_matches(disk, folder, matches, 0, here, limit)
+          in_matches(disk, folder, matches, 0, kind, here, limit)
         }
     }
   }
 }
 
 // All that's found in a pattern's matches, once `done` of them have been included. Each gives what
-// an include of its name would.
+// the same kind of include of its name would.
 pub spec fn in_matches(
   disk: Snapshot,
   folder: Name,
   matches: [List<u8>],
   done: Int,
+  kind: IncludeKind,
   here: [Step],
   limit: Size,
 ) -> [Finding] {
   decreases (max(limit + 1 - here.size, 0), 1, max(matches.size - done, 0))
 
   if done < 0 or done >= matches.size { return [] }
-  in_file(disk, folder.entry(matches[done]), here, limit)
-    + in_matches(disk, folder, matches, done + 1, here, limit)
+  in_file(disk, folder.entry(matches[done]), kind, here, limit)
+    + in_matches(disk, folder, matches, done + 1, kind, here, limit)
+}
+
+// A file's size and its source are kept, and it counts as read in the `rest`.
+pub proof fn after_reading(
+  name: Name,
+  size: Int,
+  id: FileId,
+  chain: [Place],
+  rest: [Finding],
+  read_ids: [FileId],
+) {
+  spec intake = Finding { what: :intake(name, size), chain }
+  spec source = Finding { what: :source(:read, name.text()), chain }
+  spec opened = Finding { what: :opened(id), chain }
+
+  claim without_repeats([intake] + [source] + [opened] + rest, read_ids)
+    == [intake]
+      + [source]
+      + without_repeats(rest, if read_ids.has(id) { read_ids } else { read_ids + [id] })
 }

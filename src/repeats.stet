@@ -2,18 +2,42 @@
 import ./errors { Problem }
 import ./files { FileId, Files, Version }
 import ./names { Name }
+import ./pasting { Snapshot, has_read_from }
 
 // Names are kept as text, since a Name with many parts takes many times the memory.
 pub type ReadFiles {
   labels: Set<Text>,
   by_id: Map<FileId, ReadFile>,  // Only the latest file to have an id can still have it.
 }
+  claim every _, file in @by_id { @labels.has(names.from_root(file.label).text()) }
 
 type ReadFile { label: Text, version: Version }
 
 pub fn ReadFiles.new() -> ReadFiles { ReadFiles { labels: Set(), by_id: Map() } }
 
 pub fn ReadFiles.add(edit self, name: Name, version: Version) {
+  claim @ids()
+    == if (old self).ids().has(version.id) {
+      (old self).ids()
+    } else {
+      (old self).ids() + [version.id]
+    }
+
+  claim every other: Name {
+    @has_name(other) == (other == name or (old self).has_name(other))
+  }
+
+  claim every disk: Snapshot {
+    if (old self).is_on(disk) and disk.id_of(name) == :found(version.id) { @is_on(disk) }
+  }
+
+  proof names.text_resolves(name)
+  prove every other: Name {
+    if other.text() == name.text() { other == name }
+  } by {
+    names.text_resolves(other)
+  }
+
   label = "{name}"
   @labels.add(label)
   @by_id[version.id] = ReadFile { label, version }
@@ -21,10 +45,33 @@ pub fn ReadFiles.add(edit self, name: Name, version: Version) {
 
 // Says whether the file `name`, which was just found at this version, is one of these.
 pub fn ReadFiles.has(self, edit files: Files, name: Name, version: Version) -> Bool fails Problem {
+  claim if @has_name(name) { succeeds and result }
+  claim if succeeds and result { @has_name(name) or @ids().has(version.id) }
+  claim if fails problem { problem is not :cycle(_) and Files.identify failed problem }
+  claim every Files.identify(_, looked_up) returned _ { looked_up != name }
+  claim every disk: Snapshot {
+    if has_read_from(disk) and @is_on(disk) and disk.id_of(name) == :found(version.id) {
+      succeeds and result == @ids().has(version.id)
+    }
+  }
+
   if @labels.has("{name}") { return true }
   earlier = @by_id.get(version.id) else return false
 
   // The id alone proves nothing, since a new file may have been given it. The version shows that
   // it's the same file even if its first name has gone, and that name shows it even after an edit.
   earlier.version == version or files.still_has(names.from_root(earlier.label), version.id)
+}
+
+pub spec fn ReadFiles.ids(self) -> [FileId] { @by_id.keys() }
+
+pub spec fn ReadFiles.has_name(self, name: Name) -> Bool { @labels.has(name.text()) }
+
+// Each name leads to one of the files on this disk, and each file has the name that's kept for it.
+pub spec fn ReadFiles.is_on(self, disk: Snapshot) -> Bool {
+  opaque
+
+  (every name: Name {
+    if @has_name(name) { disk.id_of(name) is :found(id) and @by_id.has(id) }
+  }) and every id, file in @by_id { disk.id_of(names.from_root(file.label)) == :found(id) }
 }
