@@ -101,5 +101,6 @@ pub fn Loader.load(
   (assignments, picked_up) =
     includes.expand(edit @files, names.from_root(top), depth_limit, size_limit)
   proof outcomes.clashes_agree(assignments)
+  proof outcomes.histories_agree(assignments)
   merging.merge(assignments, picked_up)
 }

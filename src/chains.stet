@@ -116,6 +116,17 @@ pub fn Chain.enter(edit self, edit files: Files, take name: Name, kind: IncludeK
     }
   }
 
+  // `include_once` never reads a name again, and each file that's read is remembered.
+  claim before Files.read(_, asked) { kind != :once or not (old @already_read).has_name(asked) }
+  claim if succeeds { @remembers_since(old self) }
+
+  // A skip reads nothing. Its name has been read, or has the id of a file that has.
+  claim if succeeds and result.kind == :skipped {
+    Files.read never called
+      and ((old @already_read).has_name(old name)
+        or any id in (old @already_read).ids() { was_seen(old name, id) })
+  }
+
   // The file has no more lines than bytes.
   claim if succeeds { @work_left() <= (old self).work_left() }
 
@@ -399,6 +410,25 @@ spec fn places_of(open: [OpenFile]) -> [Place] {
 
 spec fn was_seen(name: Name, id: FileId) -> Bool {
   any Files.identify(_, looked_up) returned version { looked_up == name and version.id == id }
+}
+
+spec fn was_name_read(name: Name) -> Bool { Files.read(_, name) returned some(_) }
+
+spec fn was_id_read(id: FileId) -> Bool {
+  any Files.read(_, name) returned some(_) { was_seen(name, id) }
+}
+
+// It remembers just the names that were read, and no id but theirs.
+pub spec fn Chain.remembers_reads(self) -> Bool {
+  (every name: Name { @already_read.has_name(name) == was_name_read(name) })
+    and every id in @already_read.ids() { was_id_read(id) }
+}
+
+// It remembers what it did before, and what this call has read.
+pub spec fn Chain.remembers_since(self, was: Chain) -> Bool {
+  (every name: Name {
+    @already_read.has_name(name) == (was.already_read.has_name(name) or was_name_read(name))
+  }) and every id in @already_read.ids() { was.already_read.ids().has(id) or was_id_read(id) }
 }
 
 // The file's name was seen to lead to another file, or to none.

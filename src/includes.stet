@@ -6,9 +6,9 @@ import ./errors { Error, Problem, error_at }
 import ./files { Files, bytes_read }
 import ./merging { Assignment }
 import ./names { Name }
-import ./origins { includes_in }
+import ./origins { chain_to, includes_in }
 import ./pasting {
-  Snapshot, as_findings, as_picked_up, has_read_from, in_include, in_load, only_sources,
+  Finding, Snapshot, as_findings, as_picked_up, has_read_from, in_include, in_load, only_sources,
   picked_up_by, stops_at,
 }
 import ./patterns { pattern_in }
@@ -68,6 +68,9 @@ pub fn expand(
     }
   }
 
+  // Whatever happens on the disk, `include_once` goes by what this load has really read.
+  claim before Chain.enter(entered) { entered.remembers_reads() }
+
   // The loop ends, since each pass takes a line or a match. `claim terminates` can't say so,
   // because nothing limits how long the disk takes over a read.
   claim Chain.next.calls.size <= size_limit + 1
@@ -91,6 +94,7 @@ pub fn expand(
       }
     }
 
+    invariant chain.remembers_reads()
     invariant every written in written_as { was_read(written) }
     invariant written_as.size == assignments.size
     invariant every at, written in written_as { says(written, assignments[at]) }
@@ -130,6 +134,13 @@ pub fn expand(
     (path, kind) = match statement {
       :blank => continue
       :assign(key, change) => {
+        // No skip or limit takes this line out of what's found.
+        spec finding = Finding { what: :assignment(key, change), chain: chain_to(line.origin) }
+        prove every disk: Snapshot {
+          chain.limited([finding] + chain.to_come(disk))
+            == [finding] + chain.limited(chain.to_come(disk))
+        }
+
         spec written_as = written_as + [line.written()]
         assignments.push(Assignment { key, change, origin: line.origin })
         continue
@@ -169,6 +180,7 @@ fn include(
 ) -> Source? fails Problem {
   proved require chain.is_at_line()
   claim chain.depth_limit == old chain.depth_limit and chain.size_limit == old chain.size_limit
+  claim if succeeds { chain.remembers_since(old chain) }
   claim if succeeds { chain.work_left() <= (old chain).work_left() }
   claim bytes_read() + chain.bytes_left == old chain.bytes_left
     or (fails :too_large(_, _) and Files.list called)

@@ -61,6 +61,15 @@ pub proof fn clashes_agree(assignments: [Assignment]) {
   }
 }
 
+// Each key's findings are those of its assignments.
+pub proof fn histories_agree(assignments: [Assignment]) {
+  claim every key: Text {
+    lines_for(key, as_findings(assignments)) == as_findings(assignments_to(key, assignments))
+  } by {
+    lines_agree(key, assignments)
+  }
+}
+
 proof fn lines_agree(key: Text, assignments: [Assignment]) {
   claim lines_for(key, as_findings(assignments)) == as_findings(assignments_to(key, assignments))
 }
