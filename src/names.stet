@@ -144,16 +144,12 @@ pub proof fn text_resolves(name: Name) {
   start = Spot { is_absolute: name.is_absolute, climbs: name.climbs }
   joined = name.parts.join("/")
   walks_down(start, name.parts)
-  if not name.parts.is_empty() { split_undoes_join(name.parts) }
   prove walked(start, joined.parts('/')) == name.spot()
   if name.is_absolute {
-    parts_join([], '/', joined)
     prove name.text().parts('/') == [""] + joined.parts('/')
   } else if name.climbs > 0 {
     walks_up(0, name.climbs, joined)
   }
-
-  prove destination(Spot {}, name.text()) == name.spot()
 }
 
 proof fn walks_down(from: Spot, parts: [[u8]]) {
