@@ -202,7 +202,11 @@ pub fn Chain.enter(edit self, edit files: Files, take name: Name, kind: IncludeK
 
   lines = contents.lines().map(line => copy line)
   included_by = @open.last().map(parent => Frozen.of(parent.origin()))
+
+  // The files above the new one stay as they are.
+  prove includes_in(included_by) == places_of(@open)
   @open.push(OpenFile { version, name, label, lines, lines_read: 0, included_by })
+  prove every depth in 0..@open.size { identical(@open[..depth], (old @open)[..depth]) }
 
   // The file's size and its source are found first, and then all that's now to come.
   prove includes_in(included_by) == chain

@@ -154,6 +154,8 @@ pub fn expand(
       fail error_at(line.origin, problem)
     }
 
+    // The include took from the limit just what the disk handed over.
+    prove bytes_read() + chain.bytes_left == size_limit
     if found is some(source) { sources.push(source) }
   }
 
