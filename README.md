@@ -48,7 +48,7 @@ led to it. It never holds a value. As text, it looks like this:
 
 A load's size is the sum of the bytes of the files that it reads, comments and line ends too. That
 includes the top file and any that the marked call allowed, and a file counts each time that it's
-included. The first file that would take the load past `size_limit` fails it with
+read. The first file that would take the load past `size_limit` fails it with
 `too_large(file, size_limit)`, and isn't read in full. If that file also can't be found, may not be
 read, closes a cycle or is too deep, that's reported instead.
 
@@ -95,7 +95,8 @@ admins += [ann, bo]      # extends the list, or starts it
   rel/v2, then `include ../a.conf` in current/app.conf reads the root's a.conf, and not rel/a.conf.
 - **A file that's included twice counts twice, which can undo an override.** It sets its keys again, and
   extends its lists again. If a host includes an environment and then a role, and both include the base,
-  the base's values replace the environment's. So include the base only once.
+  the base's values replace the environment's. So have both ask for it with
+  [`include_once`](#a-file-that-several-others-share).
 
 ## Drop-in folders and optional files
 ```
@@ -113,13 +114,32 @@ include_if_exists extra/*.conf
   or that of a folder on the way. Any other fault is still an error, such as a broken link on the way or
   a name outside the root. Like `include`, this word can't be a key.
 
-`config.sources` has each file that was read (`:read`), each optional file that was absent (`:absent`) and
-each pattern that matched nothing (`:unmatched`), in the order in which they were met. In words:
+## A file that several others share
+```
+include_once ../common.conf
+include_once shared/*.conf
+```
+- `include_once` acts as `include` does, but skips a file that this load has already read, by any kind of
+  include. Each match of a pattern is judged when its turn comes. This word can't be a key either.
+- A link or a hard link to a file counts as that file, and a copy doesn't. A file that's replaced during
+  the load still counts as read under the name that it was read by. By any other, it's then known by its
+  inode, size and modification time, so a new file that a deploy gives all three is taken for it.
+- A skipped file sets nothing, adds nothing to the load's size, and is never too deep. A name that's
+  missing or outside the root is still an error.
+- **A file that's still being read is a cycle, and isn't skipped.** So two files can't `include_once` each
+  other, and a file can't use a pattern that matches itself.
+- A later `include` or `include_if_exists` still reads the file again, and each load starts afresh.
+
+## What was picked up
+`config.sources` has each file that was read (`:read`), each optional file that was absent (`:absent`),
+each pattern that matched nothing (`:unmatched`) and each file that was skipped (`:skipped`), in the order
+in which they were met. A skip has the name that was asked for, from the root. In words:
 
     read top.conf
     read conf.d/a.conf (included by top.conf:1)
     no file hosts/web1.conf (included by top.conf:2)
     no match for extra/*.conf (included by top.conf:3)
+    skipped conf.d/a.conf (included by top.conf:4)
 
 ## A file outside the root
 An include of an absolute path, or one that leaves the root, fails unless the program has allowed that
@@ -158,7 +178,8 @@ test "the host's port wins" with layers {
 **Proved:**
 - **A load gives what the files' lines call for.** Take the top file's lines, with each included file
   pasted in the place of its include, each match in turn in the place of a pattern, and nothing for an
-  optional include that's absent. Each key's history is then all the lines that name it, in order,
+  optional include that's absent, or for an `include_once` of a file that has been pasted already, by any
+  name. Each key's history is then all the lines that name it, in order,
   each with its file, its number and the includes that led to it. Its value and origin come from the
   last of them. An extended list is the last list that was set, and then all that was added, and each
   item has the origin of the line that added it.
@@ -167,10 +188,13 @@ test "the host's port wins" with layers {
   pass the size limit, a malformed line, or failing those, a line that extends a text. The error is about
   the first one, and has the chain of includes that led to it.
 - **`sources` lists just what was picked up:** each file that was read, each optional file that was
-  absent and each pattern with no match, in order, with its kind, its name and its includes.
+  absent, each pattern with no match and each skip, in order, with its kind, its name and its includes.
 - Those three hold unless a name gets two different answers from the disk during one load, as when a
   file is rewritten between two includes of it. Even then, what goes to the merge has every line that
   was read and sets or extends a key, and blames no value on a line that didn't say it.
+- **Skips.** Whatever happens on the disk, `include_once` never reads a name that the load has read. It
+  only skips such a name, or one that the disk gives the device and inode of a file that was read. During
+  a deploy, knowing a file by its other names, and telling it from a new one with its inode, are only tested.
 - **Patterns.** The matches are just those of the disk's names that some run for each `*` would make, apart
   from hidden ones that the pattern doesn't ask for. Each comes once, in byte order. Splitting the path at
   its stars is only tested.
@@ -179,7 +203,8 @@ test "the host's port wins" with layers {
 - **Cycles.** An include of a file that's still being read fails as a cycle, with each include of the
   loop, unless looking the file up fails. That holds for the same name whatever happens on the disk.
   Two names count as one file exactly if the disk gives them the same device and inode, and the first name
-  still has them when the second is included. No other cycle is reported.
+  still has them when the second is included. For `include_once`, the same size and modification time can
+  stand in for that last test. No other cycle is reported.
 - **Depth.** No file deeper than the depth limit is read, and no value comes from one.
 - **The root.** A name is read through the handle that the latest marked call gave for it, if any.
   Nothing but the marked call adds such a handle. Any other name is refused if it's absolute or its `..`
@@ -208,8 +233,8 @@ doesn't promise that it stops a link that's swapped in between.
 file or folder that can't be read, telling such a file from one that's too large, how a name outside the
 root is spelled, the order of `keys()`, the wording of errors, `explain` and sources with their escapes,
 that an error holds no value, and that build rules can forbid the marked call. Whole loads are compared
-with a plain model on generated folders, which have links, patterns, optional includes, marked calls,
-empty values, malformed lines and tight size limits. Others are loaded while a deploy replaces their
-files, on a disk that reuses inode numbers. The largest inputs tried are a file of a million lines,
-includes 20,000 deep, a stray file of 1.5 GB, 16 files that each include the next three times, and a
-folder of 10,000 fragments.
+with a plain model on generated folders, which have links, patterns, optional includes, `include_once`,
+marked calls, empty values, malformed lines and tight size limits. Others are loaded while a deploy
+replaces their files, on a disk that reuses inode numbers. The largest inputs tried are a file of a million
+lines, includes 20,000 deep, a stray file of 1.5 GB, 16 files that each include the next three times, and a
+folder of 20,000 fragments that share one file.

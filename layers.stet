@@ -60,7 +60,7 @@ pub restricted fn Loader.allow_outside(edit self, path: Str, take file: grants.R
 //
 // The top file has depth 0, and a file that it includes has depth 1. No file is read at a depth
 // greater than `depth_limit`. The files may have `size_limit` bytes in all, and one counts each
-// time that it's included. So do the names in a folder, each time that a pattern lists it.
+// time that it's read. So do the names in a folder, each time that a pattern lists it.
 pub fn Loader.load(
   edit self,
   top: Str,
@@ -91,7 +91,8 @@ pub fn Loader.load(
     }
   }
 
-  // The config lists just the files that were read or absent, and the patterns with no match.
+  // The config lists just the files that were read, absent or skipped, and the patterns with no
+  // match.
   claim every disk: Snapshot {
     if has_read_from(disk) and succeeds {
       as_picked_up(result.sources) == picked_up_by(disk, names.from_root(top), depth_limit)

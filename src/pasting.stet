@@ -1,5 +1,6 @@
 // What a load should find, for claims to compare it with: the top file's lines, with each included
-// file pasted in the place of its include. None of this runs.
+// file pasted in the place of its include, and then the repeats that `include_once` skips taken
+// out. None of this runs.
 import ./errors { Error, Problem }
 import ./files { FileId, Files, listing_size }
 import ./merging { Assignment }
