@@ -175,47 +175,50 @@ test "the host's port wins" with layers {
 ```
 
 ## What's proved, and what's tested
-**Proved:**
-- **A load gives what the files' lines call for.** Take the top file's lines, with each included file
-  pasted in the place of its include, each match in turn in the place of a pattern, and nothing for an
-  optional include that's absent, or for an `include_once` of a file that has been pasted already, by any
-  name. Each key's history is then all the lines that name it, in order,
-  each with its file, its number and the includes that led to it. Its value and origin come from the
-  last of them. An extended list is the last list that was set, and then all that was added, and each
-  item has the origin of the line that added it.
-- **A load fails exactly if something is at fault:** a file or folder that can't be found or may not be
-  read (unless it's optional and absent), a cycle, an include that's too deep, a file or listing that would
-  pass the size limit, a malformed line, or failing those, a line that extends a text. The error is about
-  the first one, and has the chain of includes that led to it.
+**Proved, if no file or folder changes during the load:**
+- **A load gives what the files' lines call for.** It's as if each included file, and each match of a
+  pattern in turn, were pasted in the place of its include. Nothing is pasted for an optional file that's
+  absent, or for an `include_once` of a file that has been pasted already, by any name.
+- **The last line wins, and every line is remembered.** A key's history is all the lines that name it, in
+  order, each with its file, its number and the includes that led to it. Its value and origin come from the
+  last of them. An extended list is the last list that was set, and then all that was added. Each item has
+  the origin of the line that added it.
+- **A load fails exactly if something is at fault:** a file or folder that can't be found or read (unless
+  it's optional and absent), a cycle, an include that's too deep, a file or listing that would pass the size
+  limit, or a malformed line. If there's none of those, a line that extends a text is a fault too. The error
+  is about the first one, and has the chain of includes that led to it.
 - **`sources` lists just what was picked up:** each file that was read, each optional file that was
   absent, each pattern with no match and each skip, in order, with its kind, its name and its includes.
-- Those three hold unless a name gets two different answers from the disk during one load, as when a
-  file is rewritten between two includes of it. Even then, what goes to the merge has every line that
-  was read and sets or extends a key, and blames no value on a line that didn't say it.
-- **Skips.** Whatever happens on the disk, `include_once` never reads a name that the load has read. It
-  only skips such a name, or one that the disk gives the device and inode of a file that was read. During
-  a deploy, knowing a file by its other names, and telling it from a new one with its inode, are only tested.
-- **Patterns.** The matches are just those of the disk's names that some run for each `*` would make, apart
-  from hidden ones that the pattern doesn't ask for. Each comes once, in byte order. Splitting the path at
-  its stars is only tested.
-- **Absence.** A file or folder only counts as absent if the handle for its name says that it's missing,
-  so a name outside the root that wasn't allowed never does. Telling that from a broken link is only tested.
+
+**During a deploy, those four can fail with no error.** A pattern can miss files if its folder is switched
+for another as it's listed. `include_once` can apply a file twice if it has two names, or skip a new file
+that has the inode, size and modification time of an old one. REVIEWS.md has the cases.
+
+**Proved, even if files change during the load:**
+- **Lines.** Every setting that was read goes into the merge, with the file and line that said it.
+- **Skips.** `include_once` never reads a name that the load has read. It only skips such a name, or one
+  whose device and inode the load has seen under such a name.
+- **Patterns.** Of the names that the disk lists, a pattern takes just those that fit it, each once and in
+  byte order. It leaves out hidden names unless it asks for them. Splitting the path at its stars is only
+  tested.
+- **Absence.** A file or folder only counts as absent if the disk says that it's missing. A name outside the
+  root that wasn't allowed never does. That a missing file does count, and a broken link doesn't, is only
+  tested.
 - **Cycles.** An include of a file that's still being read fails as a cycle, with each include of the
-  loop, unless looking the file up fails. That holds for the same name whatever happens on the disk.
-  Two names count as one file exactly if the disk gives them the same device and inode, and the first name
-  still has them when the second is included. For `include_once`, the same size and modification time can
-  stand in for that last test. No other cycle is reported.
+  loop, unless a lookup fails first. Another name counts as that file if both names lead to the same device
+  and inode. If the first name has gone, `include_once` may go by the device, inode, size and modification
+  time that the file had. No other cycle is reported.
 - **Depth.** No file deeper than the depth limit is read, and no value comes from one.
-- **The root.** A name is read through the handle that the latest marked call gave for it, if any.
-  Nothing but the marked call adds such a handle. Any other name is refused if it's absolute or its `..`
-  segments climb out of the root. If not, the root's handle is asked for that very path, with its `.`
-  and `..` segments resolved. A folder is only ever listed through the root's handle, by the same rule.
+- **The root.** Only the marked call can allow an outside file, and the latest call for a name decides which
+  file that is. Any other name is refused if it's absolute or its `..` segments climb out of the root. The
+  rest are read, and all folders are listed, through the root's handle: the one that you gave `Loader.new`.
+  It's asked for that very path, with `.` and `..` resolved. Links are checked at run time, as below.
 - **Size.** No load takes in more bytes than the size limit, however often files are included, and even
-  if one grows meanwhile. Each read asks the disk for no more than what's left of the limit. The one
-  exception is a listing that passes the limit. The load then fails, and reads and lists nothing more.
+  if one grows meanwhile. The one exception is a listing that passes the limit. The load then fails, and
+  reads and lists nothing more.
 - **Includes can't go on forever,** since a load takes no more lines and matches than its size limit has
-  bytes. Parsing, resolving a path, matching and merging end too. That finding and reading one file or
-  listing one folder ends is only tested.
+  bytes. Parsing, resolving a path, matching and merging end too. Finishing one lookup, read or listing is
+  only tested, and a load does hang if a file that the marked call allowed is swapped for a pipe as it's read.
 - **The getters** return the key's value if it has their type. Otherwise they fail, with the chain that
   led to the key's last line if it's set. `keys()` lists every key that's set, and no other.
 
