@@ -59,3 +59,75 @@ ticket's "must hold".
    under a name of 3,764 bytes, and 4 MB of deep optional includes took 42 s.
 
 A broken link above an allowed file still counts as absence, as the owner has decided.
+
+## 2027-01-07, at 2ce0c98
+This looked where the review above didn't. The code is the same, so its bug and gaps still stand. Tried:
+- The package inside a user's program: README.md's two examples, `fake_folder` with other spellings of its
+  folder, and six kinds of `limits` block.
+- 75,000 optional includes through 3,000 generated tangles of links, against a separate resolver, and a
+  fifth of them as on a kernel without `openat2`. All agreed, once the resolver followed an absolute link
+  that stays in the root, as the package does.
+- A root that's `/`, `.`, a link or one tenant's folder, and links to a neighbor whose name starts alike.
+- 2,272 loads in which one system call was made to fail. No file that existed was lost.
+- Optional files while a release link was switched, and fragments that were replaced by a rename as their
+  folder was listed, on ext4 and tmpfs. The renames lost nothing in 204,000 loads.
+- 20,000 fragments laid out as a mounted volume (1 s), and a folder of 500,000 names (refused in 0.4 s).
+
+Two bugs were found. The first needs no race.
+
+### Bug: a link leads out of the root, with no marked call, if the program's limits say `including`
+**Input.** The program has `may edit data including $MORE_DATA` in its limits, much as the server that
+`stet new` makes does. Its root is in data, the operator has set MORE_DATA to another disk, and a link in the
+root leads there. The program even forbids the marked call. From this project's top:
+
+    project=$PWD; cd "$(mktemp -d)"; mkdir -p src data/config big; echo 'stet 55' > package.stet
+    printf '%s\n' 'import acme/layers' 'import grants' 'fn main() {' \
+      '  var loader = layers.Loader.new(grants.readable("./data/config"))' \
+      '  Console.print(loader.load("top.conf").explain("key"))' '}' > src/main.stet
+    stet add "$project" acme/layers
+    printf '%s\n' '  may use files.read' 'limits' '  may edit data including $MORE_DATA' \
+      '  nobody may use acme/layers.Loader.allow_outside' '  nobody may use other opt-outs' >> package.stet
+    echo 'key = secret' > big/private.conf; ln -s ../../big/private.conf data/config/a.conf
+    echo 'include a.conf' > data/config/top.conf
+    stet build && MORE_DATA=$PWD/big tmp/main
+
+**Right answer.** `top.conf:1: a.conf goes through a link that leaves the root, …`. SPEC.md and rule 1 say that
+only the marked call reads a file outside the root, once links are resolved. README.md says that such a link
+is refused on every read and listing, and names no exception for a root from `grants.readable`.
+
+**What it did.** It printed `key = secret` and `a.conf:1 set it to secret`, with no sign that the file is
+outside the root. A pattern also lists a folder there, against rule 11. With moredir as a link to that disk,
+`include moredir/up/*` failed with `… -> moredir/up/ann-payslip.txt:1: expected = or += after the key`. So
+whoever can make a link in the root can learn names on that disk, and load any file there that parses.
+
+`may read … including` does the same. The link was refused if MORE_DATA was unset, if the root wasn't under
+the folder before `including`, or if the root came from `grants.readable_files`. Links to the rest of data
+were refused too.
+
+### Bug: an optional file that's always there can count as absent during a deploy
+**Input.** The root is a link to release v1, as with a `current` link. In every release, top.conf has
+`tls = off` and `include_if_exists hosts/web1.conf`, and that file has `tls = on`. While a program loads over
+and over, a deploy writes the next release in full, points the link at it by one rename, removes the old
+release, and repeats. This is the deploy of the earlier review's bug, but there's no pattern.
+
+**Right answer.** `tls = on`, or at worst an error, as a plain `include` gave. The name leads to a file at
+every moment, and rule 10 says that an optional include hides nothing but absence.
+
+**What it did.** 6 of 1,000,000 loads succeeded with `tls = off`, and their sources say
+`no file hosts/web1.conf`. For a file that the marked call allowed, under such a link, 28 of 1,000,000 did.
+If the link that's switched is inside the root, none of 400,000 did. Holding the load still with strace didn't
+bring it out, so it takes a loop to see.
+
+### More gaps, for the owner to decide
+Each was seen. They're numbered on from the eight above.
+
+9. **A `#` between quotes cuts a value short, unless the value starts with the quote.**
+   `notify = send --to "ops #2" --urgent` loads as `send --to "ops`, with no error. YAML does that too, but
+   README.md says that a `#` in quotes starts no comment. Likewise, `[--tag="a,b"]` is two items.
+10. **A mistyped optional include is taken for an absent file.** With a.conf there, `include_if_exists: a.conf`,
+    `include_if_exists 'a.conf'` and `include_if_exists [a.conf]` all load without it. Only the sources show it.
+11. **A root from `grants.readable_files` can be raced into reading a file that it doesn't allow.** While an
+    allowed name was swapped for a link to another file in the root, 1,981 of 200,000 loads read that file.
+    A link out of the root was never followed in as many.
+12. **A broken link counts as absence if a lookup also fails.** With `include_if_exists broken/x` or
+    `broken/*`, 38 of the loads with a failed system call succeeded, where rule 10 calls for an error.
