@@ -10,10 +10,16 @@
   that gets all four is skipped. And if a file is replaced between being looked up and being read, its
   other names are judged by the old version. Closing both gaps would take holding every file open until
   the load ends, which a folder of 20,000 fragments seldom allows. Is this close enough?
+- A package can neither ask where a link leads nor open a file without following links. So `refuse_links`
+  looks before and after each read or listing, which leaves rules 1 and 11 a gap in a program that needs it.
+  A link that's swapped in between is followed, though the load then fails. If it's also swapped out again,
+  and its folder's time doesn't show that, the load uses what it read. To be sure against someone who can
+  write to the root during a load, the root has to be outside any place that says `including`. Is that enough?
 
 ## Rules that must always hold
 1. No include reads a file outside my root, by `..` or by a link, unless my program allowed that
-   file with the marked call.
+   file with the marked call. If my limits put the root in a place that says `including`, this needs
+   `refuse_links`.
 2. A file that includes itself, directly or through others, is reported as a cycle, with the full loop.
 3. Loading never goes deeper than my depth limit.
 4. A key's value comes from the last layer that set it, and its origin is that layer's file and line.
@@ -26,7 +32,8 @@
 9. A pattern gives the values, in the order, that the same kind of include of each of its matches by
    name would give. No match is left out or taken twice.
 10. An optional include hides nothing but absence, and I can see each one that found nothing.
-11. No folder outside my root is listed, and no error reveals a name from one.
+11. No folder outside my root is listed, and no error reveals a name from one. This needs `refuse_links`
+    in the same programs as rule 1 does.
 12. `include_once` never applies a file a second time, and never skips one that the load hasn't read.
 13. I can see every skip, with the chain of includes that led to it.
 

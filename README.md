@@ -33,6 +33,7 @@ With the files in demo/config, that prints:
 
 | Call | What it does |
 |-|-|
+| `layers.Loader.new(root, refuse_links: false)` | Makes a loader. **If your limits say `including`, see [links to another disk](#links-to-another-disk).** |
 | `loader.load(top, depth_limit: 16, size_limit: 4_000_000)` | Loads a file, named from the root. The top file has depth 0. |
 | `config.text(key)`, `int`, `bool`, `list` | Returns a value, or fails if it isn't set or has another type. |
 | `config.keys()` | Lists the keys, in the order in which they were first set. |
@@ -158,6 +159,29 @@ The call never lets a pattern list a folder outside the root. A file that it all
 `include_if_exists`, but not if that file is a broken link. **Its handle doesn't show the folders above
 it,** so if /etc/fleet is itself a broken link, tls.conf counts as absent.
 
+## Links to another disk
+A link that leaves the root is refused by the root's handle, with one exception. If the root is in a place
+that your program's limits list with `including`, the handle follows a link into the included folders:
+
+    may edit data including $MORE_DATA
+
+The server that `stet new` makes has such a line, and `may read` does the same. A load can't learn where a
+link leads, so **a program whose root is in such a place has to refuse every link:**
+
+```stet
+var loader = layers.Loader.new(grants.readable("./data/config"), refuse_links: true)
+```
+
+An include or a pattern that goes through any link below the root then fails with `link_forbidden(file)`,
+even if the link stays in the root. The root itself may still be a link, and the marked call can still allow
+one. Other programs don't need this.
+
+The load looks at each name on the way before it reads or lists, and again afterward. If one has changed, it
+fails with `changed(file)`, and uses nothing that it got. That can miss a link that's swapped in and out again
+within one tick of the disk's clock, or by someone who puts the folder's time back. So **if you don't trust
+everyone who can write to the root, keep it out of any place that says `including`.** Listing the root on a
+line of its own as well isn't enough.
+
 ## Testing your program
 `with layers` gives a test a disk in memory, and `fake_folder` fills it:
 
@@ -227,10 +251,11 @@ all that's proved of the parser is that it ends. They take the disk's answers as
 claims of Stet's standard library. They're about calls that don't panic, as on running out of memory.
 
 **Checked at run time:** the root's handle, from Stet's standard library, refuses a `..` or a link that
-leaves the root, on every read and listing. The tests try such paths and links on a fake disk and a real
-one, and on the fake one they also swap links in during a load. That's for a root from
-`grants.readable`. One from `grants.readable_files` checks for links before it opens a file, so Stet
-doesn't promise that it stops a link that's swapped in between.
+leaves the root, on every read and listing, unless your limits say [`including`](#links-to-another-disk).
+The tests try such paths and links on a fake disk and a real one, and on the fake one they also swap links
+in during a load. That's for a root from `grants.readable`. One from `grants.readable_files` checks for
+links before it opens a file, so Stet doesn't promise that it stops a link that's swapped in between.
+That `refuse_links` finds every link is only tested, in the same ways.
 
 **Only tested:** what each line means and which lines are malformed, which problem is reported for a
 file or folder that can't be read, telling such a file from one that's too large, how a name outside the

@@ -39,7 +39,13 @@ claim never uses Files.add_outside except [Loader.allow_outside]
 pub type Loader { files: Files }
 
 // Makes a loader that reads only what's in the folder `root`.
-pub fn Loader.new(take root: grants.Readable) -> Loader { Loader { files: Files.new(root) } }
+//
+// If the program's limits put the root in a place that says `including`, the handle follows a link
+// to the included folders, and a load can't tell that it has left the root. Such a program needs
+// `refuse_links`, which makes every link below the root an error.
+pub fn Loader.new(take root: grants.Readable, refuse_links: Bool = false) -> Loader {
+  Loader { files: Files.new(root, refuse_links) }
+}
 
 // Lets an include of `path` read `file`, which is a handle for one file anywhere. The path is
 // absolute, or starts at the root. It may name a link in the root that leads out of it. A second

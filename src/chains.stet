@@ -72,7 +72,8 @@ pub fn Chain.enter(edit self, edit files: Files, take name: Name, kind: IncludeK
     fails Problem {
   claim @depth_limit == old @depth_limit and @size_limit == old @size_limit
   claim before Files.read { old @open.size <= old @depth_limit }
-  claim bytes_read() + @bytes_left == old @bytes_left
+  claim if succeeds { bytes_read() + @bytes_left == old @bytes_left }
+  claim bytes_read() <= old @bytes_left
 
   // A file that's already open is a cycle, by any name, unless it has gone from its own since then.
   claim every file in old @open {

@@ -5,7 +5,9 @@ import ./origins { Origin, Place, describe_chain, describe_file }
 // No problem holds a value, since that may be a secret and errors end up in logs.
 pub type Problem =
   | outside_root(file: Text)
-  | link_refused(file: Text)  // A link leads out of the root, or to a file that may not be read.
+  | link_refused(file: Text)    // A link leads out of the root, or to a file that may not be read.
+  | link_forbidden(file: Text)  // The program chose to refuse every link.
+  | changed(file: Text)         // Files changed in a way that leaves this one in doubt. Load again.
   | unreadable(file: Text, reason: FsError)
   | cycle(includes: List<Place>)  // Each includes the next one's file, and the last the first's.
   | too_deep(file: Text, depth_limit: Size)
@@ -29,6 +31,10 @@ Problem is Shown {
       :outside_root(file) => "{describe_file(file)} is outside the root"
       :link_refused(file) => "{describe_file(file)} goes through a link that leaves the root, "
         + "or to a file that may not be read"
+      :link_forbidden(file) =>
+        "{describe_file(file)} goes through a link, and this program refuses every link"
+      :changed(file) =>
+        "can't be sure of {describe_file(file)}, since files changed during the load"
       :unreadable(file, reason) => "can't read {describe_file(file)}: {reason}"
       :cycle(includes) => "include cycle: {describe_loop(includes)}"
       :too_deep(file, limit) =>

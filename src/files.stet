@@ -6,19 +6,24 @@ import ./errors { Problem }
 import ./names { Name }
 
 // The files that loading may read. Names keep `..` from leading out of the root, and the root's
-// handle does the same for links, in the step that opens the file. A check of our own beforehand
-// would miss a link that's swapped in between.
+// handle does the same for links, in the step that opens the file. But a program's limits can let
+// the handle follow a link elsewhere, and a package can't ask where one leads. So all that we can
+// offer such a program is to refuse them all.
 pub type Files {
   root: grants.Readable,
+  refuses_links: Bool,
   outside: Map<Name, grants.Readable>,  // Each handle is for one file, which it calls ".".
 }
   claim every pub method except [add_outside] { identical(@outside, old @outside) }
-  claim every pub method { identical(@root, old @root) }
+  claim every pub method {
+    identical(@root, old @root) and @refuses_links == old @refuses_links
+  }
 
-pub fn Files.new(take root: grants.Readable) -> Files {
+pub fn Files.new(take root: grants.Readable, refuses_links: Bool) -> Files {
   claim identical(result.root, old root) and result.outside.is_empty()
+  claim result.refuses_links == refuses_links
 
-  Files { root, outside: Map() }
+  Files { root, refuses_links, outside: Map() }
 }
 
 pub fn Files.add_outside(edit self, take name: Name, take file: grants.Readable) {
@@ -52,7 +57,9 @@ pub fn Files.identify(edit self, name: Name) -> Version fails Problem {
 
   // The file that's identified is the one that `read` will read.
   claim before grants.Readable.stat(handle, below) {
-    (old self).leads_to(name, handle, below) or Files.stat_in_root failed _
+    (old self).leads_to(name, handle, below)
+      or Files.stat_in_root failed _
+      or (old @refuses_links and Files.check_way never returned _)
   }
 
   claim before grants.Readable.open(handle, below) { (old self).leads_to(name, handle, below) }
@@ -63,9 +70,11 @@ pub fn Files.identify(edit self, name: Name) -> Version fails Problem {
       or (last io.File.stat returned stat and is_version_of(result, stat))
   }
 
-  // A name that may be read is only refused if the disk fails, or has no ordinary file there.
+  // A name that may be read is only refused if the disk fails, or has no ordinary file there, or
+  // has a link that the program refuses.
   claim if (old @outside).has(name) or name.is_in_root() {
     succeeds
+      or (old @refuses_links and grants.Readable.stat returned some(io.Stat { kind: :link, .. }))
       or grants.Readable.open failed _
       or io.File.stat failed _
       or grants.Readable.stat failed _
@@ -80,6 +89,7 @@ pub fn Files.identify(edit self, name: Name) -> Version fails Problem {
   found = if @outside.get(name) is some(file) {
     file.stat(".") catch e { fail :unreadable(path, e.reason) }
   } else if name.is_in_root() {
+    _ = @check_way(path)
     @stat_in_root(path) catch e { fail @problem_in_root(path, e) }
   } else {
     fail :outside_root(path)
@@ -113,6 +123,35 @@ fn Files.stat_in_root(edit self, path: Str) -> io.Stat? {
   if stat.kind == :link { @root.open(path).stat() } else { stat }
 }
 
+// If the program refuses links, this fails if there's one on the way to `path`. It returns what it
+// saw of the root and of each name on the way.
+//
+// A link could be swapped in just after this, so whatever is then read or listed only counts if a
+// second call sees the same. Swapping it out again still changes its folder's time.
+fn Files.check_way(self, path: Str) -> List<io.Stat?> fails Problem {
+  claim if not @refuses_links { succeeds and result.is_empty() }
+  claim if fails problem { problem is :link_forbidden(_) | :unreadable(_, _) }
+
+  if not @refuses_links { return [] }
+  top = @root.stat(".") catch e { fail :unreadable(path, e.reason) }
+  var seen: List<io.Stat?> = [top], way = ""
+  for part in path.split('/') {
+    if not way.is_empty() { way.push('/') }
+    way.add(part)
+    found = @root.stat(way) catch e {
+      // A handle that's restricted to certain names refuses their folders, and any link.
+      if e.reason is :denied and way != path { continue }
+      fail :unreadable(path, e.reason)
+    }
+
+    stat = found else break
+    if stat.kind == :link { fail :link_forbidden(path) }
+    seen.push(stat)
+  }
+
+  seen
+}
+
 // Returns the bytes of each name in a folder, or none if the folder is absent. The marked call only
 // allows files, so this always asks the root.
 pub fn Files.list(edit self, folder: Name) -> List<List<u8>>? fails Problem {
@@ -129,7 +168,10 @@ pub fn Files.list(edit self, folder: Name) -> List<List<u8>>? fails Problem {
   // The result is all that the disk listed, and a folder that can be listed is never refused.
   claim grants.Readable.list_names.calls.size <= 1
   claim if not folder.is_in_root() { fails :outside_root(_) }
-  claim if folder.is_in_root() { succeeds or grants.Readable.list_names failed _ }
+  claim if folder.is_in_root() {
+    succeeds or grants.Readable.list_names failed _ or old @refuses_links
+  }
+
   claim if succeeds {
     if result is some(listed) {
       last grants.Readable.list_names returned names
@@ -142,11 +184,13 @@ pub fn Files.list(edit self, folder: Name) -> List<List<u8>>? fails Problem {
 
   path = "{folder}"
   if not folder.is_in_root() { fail :outside_root(path) }
+  way = @check_way(path)
   names = @root.list_names(path) catch error {
     if error.reason is :missing and not (@has_broken_link(path) catch _ { true }) { return none }
     fail @problem_in_root(path, error)
   }
 
+  if @check_way(path) != way { fail :changed(path) }
   names.map(name => system.raw_name_bytes(name))
 }
 
@@ -163,8 +207,11 @@ pub fn Files.is_absent(edit self, name: Name) -> Bool {
   {
     if @outside.get(name) is some(file) {
       not file.exists(".") and not (name.is_in_root() and @has_broken_link(path))
+    } else if name.is_in_root() {
+      _ = @check_way(path)
+      not @root.exists(path) and not @has_broken_link(path)
     } else {
-      name.is_in_root() and not @root.exists(path) and not @has_broken_link(path)
+      false
     }
   } catch _ {
     false
@@ -204,7 +251,7 @@ pub fn Files.read(self, name: Name, max_bytes: Size) -> Text? fails Problem {
     @leads_to(name, handle, below) and count == 0
   }
 
-  // The result is what was read, and a file that can be read is never refused.
+  // The result is what was read. A file that can be read is only refused by a check for links.
   claim if succeeds {
     if result is some(contents) {
       last grants.Readable.read_text returned text and text == contents
@@ -215,14 +262,21 @@ pub fn Files.read(self, name: Name, max_bytes: Size) -> Text? fails Problem {
   }
 
   claim if @outside.has(name) or name.is_in_root() {
-    succeeds or grants.Readable.read_text failed _
+    succeeds
+      or grants.Readable.read_text failed _
+      or (@refuses_links
+        and not @outside.has(name)
+        and (fails :changed(_) or Files.check_way failed _))
   }
 
   path = "{name}"
   if @outside.get(name) is some(file) {
     read_within(file, ".", max_bytes) catch e { fail :unreadable(path, e.reason) }
   } else if name.is_in_root() {
-    read_within(@root, path, max_bytes) catch e { fail @problem_in_root(path, e) }
+    way = @check_way(path)
+    contents = read_within(@root, path, max_bytes) catch e { fail @problem_in_root(path, e) }
+    if @check_way(path) != way { fail :changed(path) }
+    contents
   } else {
     fail :outside_root(path)
   }

@@ -184,8 +184,8 @@ fn include(
   claim chain.depth_limit == old chain.depth_limit and chain.size_limit == old chain.size_limit
   claim if succeeds { chain.remembers_since(old chain) }
   claim if succeeds { chain.work_left() <= (old chain).work_left() }
-  claim bytes_read() + chain.bytes_left == old chain.bytes_left
-    or (fails :too_large(_, _) and Files.list called)
+  claim if succeeds { bytes_read() + chain.bytes_left == old chain.bytes_left }
+  claim bytes_read() <= old chain.bytes_left or (fails :too_large(_, _) and Files.list called)
 
   claim if succeeds {
     every line: Written {

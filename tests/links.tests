@@ -5,11 +5,14 @@ import file_details
 import grants
 import layers
 import system
+import ./helpers { load, make_link }
 import ./meddling { Meddler, Step }
 
 with layers
 
-fn careful_loader() -> layers.Loader { layers.Loader.new(grants.readable("./config")) }
+fn careful_loader() -> layers.Loader {
+  layers.Loader.new(grants.readable("./config"), refuse_links: true)
+}
 
 // Each of these names may be a link to its namesake on the other disk.
 table Spot  | path: Str {
@@ -19,13 +22,14 @@ table Spot  | path: Str {
   deep_file | "d/e/a.conf"
 }
 
-table Target | path: Str     | is_ours: Bool {
-  near_file  | "a.conf"      | true
-  near_files | "a*"          | true
-  deep_file  | "d/e/a.conf"  | true
-  deep_files | "d/e/*"       | true
-  their_file | "d/e/payslip" | false
-  gone       | "d/e/gone/*"  | false
+// An include's path, and the file in the root that it finds if there's no link.
+table Target | path: Str     | finds: Str? {
+  near_file  | "a.conf"      | some("a.conf")
+  near_files | "a*"          | some("a.conf")
+  deep_file  | "d/e/a.conf"  | some("d/e/a.conf")
+  deep_files | "d/e/*"       | some("d/e/a.conf")
+  their_file | "d/e/payslip" | none
+  gone       | "d/e/gone/*"  | none
 }
 
 table Word | text: Str {
@@ -75,9 +79,9 @@ test "no include reads or lists the other disk, wherever a link to it is" {
 
   expect not Fs.read.calls.any(call => call.result is some(:ok(bytes)) and bytes.contains("secret"))
   expect not Fs.list.calls.any(call => call.result is some(:ok(names)) and names.has("payslip"))
-  if target.path.starts_with(spot.path) or (target, spot) == (:near_files, :near_file) {
+  if (target.finds else target.path).starts_with(spot.path) {
     expect said.starts_with("top.conf:1: ") and said.contains("goes through a link")
-  } else if target.is_ours {
+  } else if target.finds is not none {
     expect said == "ours"
   }
 }
@@ -108,4 +112,58 @@ test "nor is it if the link is only there for one call" {
   at = each(0..=40)
   said = outcome(swap(spot, at) + swap(spot, at + 1))
   expect said != "secret" and not said.contains("payslip")
+}
+
+test "a link that stays in the root is refused too, and only if the program chose that" {
+  layers.fake_folder("config", [("top.conf", "include in.conf\n"), ("real.conf", "key = inside\n")])
+  make_link("in.conf", "real.conf")
+  expect load("top.conf").text("key") == "inside"
+  expect outcome([])
+    == "top.conf:1: in.conf goes through a link, and this program refuses every link"
+
+  var loader = careful_loader()
+  expect loader.load("in.conf") fails layers.Error {
+    problem: :link_forbidden("in.conf"),
+    chain: [],
+  }
+}
+
+test "the root itself may be a link, and may be restricted to certain names" {
+  layers.fake_folder("v1", [
+    ("top.conf", "include d/a.conf\ninclude_if_exists d/gone.conf\ninclude b*"),
+    ("d/a.conf", "n += [a]"),
+    ("b.conf", "n += [b]"),
+  ])
+
+  var loader = if each(true, false) {
+    file_details.make_symlink("v1", "config")
+    careful_loader()
+  } else {
+    root = grants.readable_files("./v1", ["top.conf", "d/a.conf", "d/gone.conf", "b.conf"], 100)
+    layers.Loader.new(root, refuse_links: true)
+  }
+
+  expect loader.load("top.conf").list("n") == ["a", "b"]
+}
+
+test "the marked call can still allow a link" {
+  layers.fake_folder("/etc/fleet", [("tls.conf", "tls = on")])
+  layers.fake_folder("config", [("top.conf", "{each(Word.all).text} {each("tls.conf", "tls*")}")])
+  make_link("tls.conf", "/etc/fleet/tls.conf")
+  var loader = careful_loader()
+  loader.allow_outside("tls.conf", grants.readable("/etc/fleet/tls.conf"))
+  expect loader.load("top.conf").text("tls") == "on"
+}
+
+test "where there's no link, refusing links changes no answer" {
+  path =
+    each("d", "d/a", "d/a/b", "d/a/*", "d/*", "gone/a", "gone/*", "shut/a", "shut/*", ".", "..")
+  layers.fake_folder("config", [
+    ("top.conf", "key = top\n{each(Word.all).text} {path}"),
+    ("d/a", "key = a"),
+    ("shut/a", "key = shut"),
+  ])
+
+  file_details.chmod("config/shut", 0)
+  expect outcome([]) == (load("top.conf").text("key") catch error { "{error}" })
 }
