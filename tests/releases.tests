@@ -1,0 +1,85 @@
+// Loads a config while a deploy points a link at a new release, and then removes the old one. Each
+// release has the same files, so a load has to give them all, or fail.
+import file_details
+import grants
+import layers
+import system { any_path }
+import ./helpers { load, new_loader }
+import ./meddling { Meddler, Midway, Step }
+
+with layers
+
+// Writes the releases v1 and v2 in the folder that `link` is in, and points the link at v1.
+fn write_releases(link: Str, files: [(Str, Str)]) {
+  folder = link.cut_last('/').0
+  for release in ["v1", "v2"] { layers.fake_folder("{folder}/{release}", files) }
+  file_details.make_symlink("v1", any_path(link))
+  file_details.make_symlink("v2", "next")
+}
+
+// Switches the link at the first of the `calls`, and then removes a name of v1's at each other one.
+fn deploy(link: Str, removed: [Str], calls: [Int]) -> List<Step> {
+  var steps: List<Step> = [Step { at: calls[0], from: "next", to: any_path(link) }]
+  for index, name in removed {
+    from = any_path("{link.cut_last('/').0}/{name}")
+    steps.push(Step { at: calls[index + 1], from, to: "removed-{index}" })
+  }
+
+  steps
+}
+
+// Returns the key's value, which is an empty list if it isn't set, or none if the load fails.
+fn value_during(edit loader: layers.Loader, take meddler: Meddler, key: Str) -> layers.Value? {
+  config = with Fs = take meddler {
+    loader.load("top.conf") catch _ { return none }
+  }
+
+  config.get(key)?.value else :list([])
+}
+
+test "a pattern keeps its matches if its folder is switched as it's listed" {
+  word = each("include", "include_once", "include_if_exists")
+  layers.fake_folder("config", [("top.conf", "{word} conf.d/*.conf\n")])
+  link = "./config/conf.d"
+  write_releases(link, [
+    ("a.conf", "n += [a]\n"),
+    ("b.conf", "n += [b]\n"),
+    ("c.conf", "n += [c]\n"),
+  ])
+
+  // This many names are removed in the same call as the switch, and the rest in the next.
+  (at, count) = (each(0..12), each(0..=4))
+  calls = List.filled_by(5, step => if step <= count { at } else { at + 1 })
+  steps = deploy(link, ["v1/a.conf", "v1/b.conf", "v1/c.conf", "v1"], calls)
+  midway = each(none, some(Midway { at, link, target: "config/v1" }))
+  var loader = new_loader()
+  if value_during(edit loader, Meddler { steps, midway }, "n") is some(n) {
+    expect n == :list(["a", "b", "c"])
+  }
+}
+
+const optional_top = "tls = off\ninclude_if_exists hosts/web1.conf\n"
+
+test "an optional file isn't absent because a link above it is switched as it's looked up" {
+  var loader = new_loader()
+  link = each("./config", "/etc/fleet")
+  write_releases(link, [("top.conf", optional_top), ("hosts/web1.conf", "tls = on\n")])
+  if link == "/etc/fleet" {
+    layers.fake_folder("config", [("top.conf", optional_top)])
+    loader.allow_outside("hosts/web1.conf", grants.readable("/etc/fleet/hosts/web1.conf"))
+  }
+
+  at = each(0..8)
+  steps = deploy(link, ["v1"], [at, at])
+  midway = each(none, some(Midway { at, link, target: "{link.cut_last('/').0}/v1" }))
+  if value_during(edit loader, Meddler { steps, midway }, "tls") is some(tls) {
+    expect tls == :text("on")
+  }
+}
+
+test "with no deploy, a file that's in no release is absent" {
+  write_releases("./config", [("top.conf", optional_top)])
+  config = load("top.conf")
+  expect config.text("tls") == "off"
+  expect config.explain_sources().ends_with("\nno file hosts/web1.conf (included by top.conf:2)")
+}
