@@ -3,6 +3,12 @@ import file_details
 import grants
 import layers
 
+pub table Word | text: Str {
+  plain    | "include"
+  optional | "include_if_exists"
+  once     | "include_once"
+}
+
 pub fn new_loader() -> layers.Loader { layers.Loader.new(grants.readable("./config")) }
 
 pub fn load(top: Str) -> layers.Config {

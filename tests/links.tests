@@ -5,7 +5,7 @@ import file_details
 import grants
 import layers
 import system
-import ./helpers { load, make_link }
+import ./helpers { Word, load, make_link }
 import ./meddling { Meddler, Step }
 
 with layers
@@ -30,12 +30,6 @@ table Target | path: Str     | finds: Str? {
   deep_files | "d/e/*"       | some("d/e/a.conf")
   their_file | "d/e/payslip" | none
   gone       | "d/e/gone/*"  | none
-}
-
-table Word | text: Str {
-  plain    | "include"
-  optional | "include_if_exists"
-  once     | "include_once"
 }
 
 fn write_disks(line: Str, spot: Spot) {

@@ -4,7 +4,7 @@ import file_details
 import grants
 import layers
 import system { any_path }
-import ./helpers { load, new_loader }
+import ./helpers { Word, load, make_link, new_loader }
 import ./meddling { Meddler, Midway, Step }
 
 with layers
@@ -38,8 +38,7 @@ fn value_during(edit loader: layers.Loader, take meddler: Meddler, key: Str) -> 
 }
 
 test "a pattern keeps its matches if its folder is switched as it's listed" {
-  word = each("include", "include_once", "include_if_exists")
-  layers.fake_folder("config", [("top.conf", "{word} conf.d/*.conf\n")])
+  layers.fake_folder("config", [("top.conf", "{each(Word.all).text} conf.d/*.conf\n")])
   link = "./config/conf.d"
   write_releases(link, [
     ("a.conf", "n += [a]\n"),
@@ -82,4 +81,82 @@ test "with no deploy, a file that's in no release is absent" {
   config = load("top.conf")
   expect config.text("tls") == "off"
   expect config.explain_sources().ends_with("\nno file hosts/web1.conf (included by top.conf:2)")
+}
+
+// Which link is switched, where a release keeps the fragments, and how top.conf names that folder.
+table Layout | link: Str         | inside: Str | named: Str {
+  folder     | "./config/d"      | ""          | "d/"
+  parent     | "./config/now"    | "/d"        | "now/d/"
+  volume     | "./config/..data" | "/d"        | "d/"
+  root       | "./config"        | ""          | ""
+  below_root | "./config"        | "/d"        | "d/"
+  allowed    | "/etc/fleet"      | ""          | "/etc/fleet/"
+}
+
+type Gap = Int where 0 <= it <= 2
+
+test "wherever a deploy's steps fall, no kind of include loses a file" (
+  layout: Layout,
+  word: Word,
+  is_pattern: Bool,
+  gaps: [Gap; 4],
+  refuse_links: Bool,
+) {
+  names = ["a.inc", "b.inc", "c.inc"]
+  paths = if is_pattern and layout != :allowed { ["*.inc"][..] } else { names[..] }
+  top = paths.map(path => "{word.text} {layout.named}{path}\n").join("")
+  write_releases(layout.link, [("top.conf", top)])
+  folder = layout.link.cut_last('/').0
+  for release in ["v1", "v2"] {
+    for name in names {
+      layers.fake_folder("{folder}/{release}{layout.inside}", [(name, "n += [{name}]")])
+    }
+  }
+
+  if layout.link != "./config" { layers.fake_folder("config", [("top.conf", top)]) }
+  if layout == :volume { make_link("d", "..data/d") }
+
+  is_careful = refuse_links and not layout.link.starts_with("./config/")
+  var loader = layers.Loader.new(grants.readable("./config"), refuse_links: is_careful)
+  for name in names {
+    loader.allow_outside("/etc/fleet/{name}", grants.readable("/etc/fleet/{name}"))
+  }
+
+  expect value_during(edit loader, Meddler { steps: [] }, "n") == :list(["a.inc", "b.inc", "c.inc"])
+
+  at = each(0..45)
+  calls = List.filled_by(5, step => at + gaps[..step].sum())
+  removed = names.map(name => "v1{layout.inside}/{name}") + ["v1"]
+  steps = deploy(layout.link, removed.map(name => name[..]), calls)
+  midway = each(
+    none,
+    some(
+      if layout == :volume {
+        Midway { at, link: "./config/d", target: "config/v1/d" }
+      } else {
+        Midway { at, link: layout.link, target: "{folder}/v1" }
+      }
+    ),
+  )
+
+  if value_during(edit loader, Meddler { steps, midway }, "n") is some(n) {
+    expect n == :list(["a.inc", "b.inc", "c.inc"])
+  }
+}
+
+test "nor does a pattern lose a file that's renamed into place as its folder is listed" {
+  (folder, name) = (each("d", "link", "."), each("a.inc", "b.inc"))
+  layers.fake_folder("config", [("top.conf", "{each(Word.all).text} {folder}/*.inc")])
+  for place in ["config", "config/d", "new"] {
+    layers.fake_folder(place, [("a.inc", "n += [a]"), ("b.inc", "n += [b]")])
+  }
+
+  make_link("link", "d")
+  at = each(0..8)
+  steps: List<Step> = [Step { at, from: "new/{name}", to: any_path("config/{folder}/{name}") }]
+  midway = Midway { at, link: "./config/link", target: "config/d" }
+  var loader = new_loader()
+  if value_during(edit loader, Meddler { steps, midway }, "n") is some(n) {
+    expect n == :list(["a", "b"])
+  }
 }
