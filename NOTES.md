@@ -15,6 +15,9 @@
   A link that's swapped in between is followed, though the load then fails. If it's also swapped out again,
   and its folder's time doesn't show that, the load uses what it read. To be sure against someone who can
   write to the root during a load, the root has to be outside any place that says `including`. Is that enough?
+- Some disks can leave a file out of a listing as it's renamed into place. A load goes by the folder's time to
+  notice, so rule 14 has a gap on such a disk if the folder had also changed in the same tick of its clock.
+  Listing twice would close it, but break rule 8 or change a load's size, so rule 8 wins.
 
 ## Rules that must always hold
 1. No include reads a file outside my root, by `..` or by a link, unless my program allowed that
@@ -36,6 +39,8 @@
     in the same programs as rule 1 does.
 12. `include_once` never applies a file a second time, and never skips one that the load hasn't read.
 13. I can see every skip, with the chain of includes that led to it.
+14. One deploy that switches a link or renames files into place never silently drops a file that's there
+    throughout the load. The load may fail instead.
 
 ## Other rules
 - An absolute path, or a path or link that climbs out of the root, counts as outside even if it ends in

@@ -131,6 +131,16 @@ include_once shared/*.conf
   other, and a file can't use a pattern that matches itself.
 - A later `include` or `include_if_exists` still reads the file again, and each load starts afresh.
 
+## Loading during a deploy
+A load isn't a snapshot, so it may read some files from the old release and some from the new. But if a deploy
+switches a link in one step, or renames files into place, a file that's there throughout is loaded, or else the
+load fails. If it fails, load again.
+- **That holds for one deploy per load.** A second one can still make a file count as absent, or a pattern lose
+  a match.
+- A pattern fails with `changed(folder)` if its folder is switched, or any name in it changes, as it's listed.
+  A changed name only shows in the folder's time, so it's missed if the folder had already changed in the same
+  tick of the disk's clock.
+
 ## What was picked up
 `config.sources` has each file that was read (`:read`), each optional file that was absent (`:absent`),
 each pattern that matched nothing (`:unmatched`) and each file that was skipped (`:skipped`), in the order
@@ -214,8 +224,8 @@ test "the host's port wins" with layers {
 - **`sources` lists just what was picked up:** each file that was read, each optional file that was
   absent, each pattern with no match and each skip, in order, with its kind, its name and its includes.
 
-**During a deploy, those four can fail with no error.** A pattern can miss files if its folder is switched
-for another as it's listed. `include_once` can apply a file twice if it has two names, or skip a new file
+**During a deploy, those four can fail with no error.** A load can mix two releases.
+`include_once` can apply a file twice if it has two names, or skip a new file
 that has the inode, size and modification time of an old one. REVIEWS.md has the cases.
 
 **Proved, even if files change during the load:**
@@ -225,7 +235,8 @@ that has the inode, size and modification time of an old one. REVIEWS.md has the
 - **Patterns.** Of the names that the disk lists, a pattern takes just those that fit it, each once and in
   byte order. It leaves out hidden names unless it asks for them. Splitting the path at its stars is only
   tested.
-- **Absence.** A file or folder only counts as absent if the disk says that it's missing. A name outside the
+- **Absence.** A file or folder only counts as absent if the disk says that it's missing, and a file only if it
+  says so twice. A name outside the
   root that wasn't allowed never does. That a missing file does count, and a broken link doesn't, is only
   tested.
 - **Cycles.** An include of a file that's still being read fails as a cycle, with each include of the
@@ -263,6 +274,7 @@ root is spelled, the order of `keys()`, the wording of errors, `explain` and sou
 that an error holds no value, and that build rules can forbid the marked call. Whole loads are compared
 with a plain model on generated folders, which have links, patterns, optional includes, `include_once`,
 marked calls, empty values, malformed lines and tight size limits. Others are loaded while a deploy
-replaces their files, on a disk that reuses inode numbers. The largest inputs tried are a file of a million
+replaces their files, on a disk that reuses inode numbers, or switches a link before or during each call. So
+it's only tested that one deploy drops no file. The largest inputs tried are a file of a million
 lines, includes 20,000 deep, a stray file of 1.5 GB, 16 files that each include the next three times, and a
 folder of 20,000 fragments that share one file.

@@ -159,17 +159,26 @@ pub fn Files.list(edit self, folder: Name) -> List<List<u8>>? fails Problem {
     grants.Readable.list_names,
     grants.Readable.stat,
     grants.Readable.open,
+    io.File.stat,
   ]
 
   claim before grants.Readable.list_names(handle, below) {
     identical(handle, old @root) and folder.is_in_root() and below == folder.text()
   }
 
-  // The result is all that the disk listed, and a folder that can be listed is never refused.
+  // The result is all that the disk listed. A folder is only refused if the disk fails, or shows a
+  // change, or has a link that the program refuses.
   claim grants.Readable.list_names.calls.size <= 1
   claim if not folder.is_in_root() { fails :outside_root(_) }
   claim if folder.is_in_root() {
-    succeeds or grants.Readable.list_names failed _ or old @refuses_links
+    succeeds
+      or grants.Readable.list_names failed _
+      or Files.stat_in_root failed _
+      or Files.stat_in_root returned none
+      or (any Files.stat_in_root returned one {
+        any Files.stat_in_root returned other { one != other }
+      })
+      or (old @refuses_links and (fails :changed(_) or Files.check_way failed _))
   }
 
   claim if succeeds {
@@ -185,12 +194,21 @@ pub fn Files.list(edit self, folder: Name) -> List<List<u8>>? fails Problem {
   path = "{folder}"
   if not folder.is_in_root() { fail :outside_root(path) }
   way = @check_way(path)
+
+  // If this fails, then the listing says why, or else it won't match the second look.
+  earlier = @stat_in_root(path) catch _ { none }
   names = @root.list_names(path) catch error {
-    if error.reason is :missing and not (@has_broken_link(path) catch _ { true }) { return none }
+    // As for a file, it takes two lookups to show that a folder is absent.
+    is_gone = error.reason is :missing and earlier is none
+    if is_gone and not (@has_broken_link(path) catch _ { true }) { return none }
     fail @problem_in_root(path, error)
   }
 
-  if @check_way(path) != way { fail :changed(path) }
+  // A listing can miss names, with no error, if a deploy switches its folder for another and
+  // empties it, or renames a file into it. The first changes the folder's id, and the second its
+  // time.
+  later = @stat_in_root(path) catch error { fail @problem_in_root(path, error) }
+  if later is none or later != earlier or @check_way(path) != way { fail :changed(path) }
   names.map(name => system.raw_name_bytes(name))
 }
 
@@ -200,22 +218,34 @@ pub fn Files.is_absent(edit self, name: Name) -> Bool {
   claim never uses files except [grants.Readable.exists, grants.Readable.stat, grants.Readable.open]
   claim before grants.Readable.exists(handle, below) { (old self).leads_to(name, handle, below) }
 
-  // Nothing is absent unless its own handle says so. A name that may not be read has no handle.
+  // Nothing is absent unless its own handle says so twice. A name that may not be read has no
+  // handle.
+  claim if result { grants.Readable.exists.calls.size == 2 }
+  claim if result {
+    every grants.Readable.exists returned is_there { not is_there }
+  }
+
   claim if result { grants.Readable.exists returned false }
 
   path = "{name}"
   {
     if @outside.get(name) is some(file) {
-      not file.exists(".") and not (name.is_in_root() and @has_broken_link(path))
+      is_missing(file, ".") and not (name.is_in_root() and @has_broken_link(path))
     } else if name.is_in_root() {
       _ = @check_way(path)
-      not @root.exists(path) and not @has_broken_link(path)
+      is_missing(@root, path) and not @has_broken_link(path)
     } else {
       false
     }
   } catch _ {
     false
   }
+}
+
+// A lookup that has followed a link to the old release finds nothing if a deploy then removes that.
+// The link has been switched by then, so one deploy can't spoil two lookups.
+fn is_missing(handle: grants.Readable, below: Str) -> Bool {
+  not handle.exists(below) and not handle.exists(below)
 }
 
 // Says whether a link is why `path` led to nothing. The disk says `missing` of that too, so we look

@@ -4,9 +4,9 @@ import grants
 import layers
 
 pub table Word | text: Str {
-  plain    | "include"
-  optional | "include_if_exists"
-  once     | "include_once"
+  plain        | "include"
+  optional     | "include_if_exists"
+  once         | "include_once"
 }
 
 pub fn new_loader() -> layers.Loader { layers.Loader.new(grants.readable("./config")) }

@@ -1,5 +1,8 @@
 // A disk that someone else changes in the middle of a load.
+import layers
 import system { At }
+
+with layers
 
 // A rename that's made once the load has made `at` calls.
 pub data Step { at: Int, from: Path, to: Path }
@@ -47,8 +50,11 @@ fn Meddler.follow(self, at: At, follows_last: Bool = true) -> At {
   at
 }
 
+// A rename doesn't advance the fake disk's clock, and a load can't see a change to a folder
+// in the same tick as the last one. README.md gives that limit.
 fn Meddler.advance(edit self) {
   for step in @steps.filter(step => step.at == @calls) {
+    Disk.time += 1_000_000
     expect Fs.rename(:path(step.from), :path(step.to)) == :done
   }
 

@@ -124,7 +124,7 @@ test "wherever a deploy's steps fall, no kind of include loses a file" (
 
   expect value_during(edit loader, Meddler { steps: [] }, "n") == :list(["a.inc", "b.inc", "c.inc"])
 
-  at = each(0..45)
+  at = each(0..60)
   calls = List.filled_by(5, step => at + gaps[..step].sum())
   removed = names.map(name => "v1{layout.inside}/{name}") + ["v1"]
   steps = deploy(layout.link, removed.map(name => name[..]), calls)
