@@ -141,3 +141,41 @@ test "a value that's written reads back the same" (text: List<u8>, items: List<L
     expect parse_line("a = {write_value(value)} # note") == :assign("a", :set(value))
   }
 }
+
+table Mark | text: Str {
+  letter   | "é"
+  blank    | " "
+  tab      | "\t"
+  hash     | "#"
+  comma    | ","
+  bracket  | "]"
+  tick     | "'"
+}
+
+type Marks = List<Mark> where it.size <= 4
+type Pairs = List<Marks> where it.size <= 3
+
+// Whatever is between each pair of quotes, the operator means the whole text.
+test "a text with pairs of quotes is read whole, or else refused" (pairs: Pairs) {
+  insides = pairs.map(marks => marks.map(mark => mark.text).join(""))
+  text = "a" + insides.map(inside => "{each("", " b")}\"{inside}\"").join("")
+  (line, meant) = each(
+    ("k = {text}", sets("k", text)),
+    ("k = [{text}]", sets_list("k", [text])),
+    ("k += [\"b\\\"\", {text}, {text}]", :assign("k", :extend(["b\"", text, text]))),
+    ("include {text}", :include(text)),
+    ("include_if_exists {text}", :include_if_exists(text)),
+    ("include_once {text}", :include_once(text)),
+  )
+
+  comment = each("", " # c", ` # "c"`, ` # 5"`)
+  statement = parse_line("{line}{comment}") catch error {
+    expect error.message.ends_with("so quote the whole text")
+    expect text.contains(" #")
+      or text.contains("\t#")
+      or (line.contains("[") and (text.has(',') or text.has(']')))
+    return
+  }
+
+  expect statement == meant
+}
