@@ -41,6 +41,7 @@
 13. I can see every skip, with the chain of includes that led to it.
 14. One deploy that switches a link or renames files into place never silently drops a file that's there
     throughout the load. The load may fail instead.
+15. A `#`, `,` or `]` between a pair of `"` never silently cuts my value short.
 
 ## Other rules
 - An absolute path, or a path or link that climbs out of the root, counts as outside even if it ends in
@@ -78,4 +79,5 @@
 - Keys are case-sensitive and flat, so `log` and `log.level` are unrelated. No key is named `include`,
   `include_if_exists` or `include_once`.
 - A line with an ASCII control character, other than a tab, is refused.
+- A backslash is an ordinary character in an unquoted text, so the `"` of a `\"` there counts toward a pair.
 - A Bool is written `true` or `false`, and nothing else.

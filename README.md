@@ -80,12 +80,17 @@ motto = "a # in quotes"
 log.sinks = [syslog]     # replaces the list
 admins += [ann, bo]      # extends the list, or starts it
 ```
-- Files are UTF-8, with one statement on each line. A `#` starts a comment, unless it's in quotes or
+- Files are UTF-8, with one statement on each line. A `#` starts a comment, unless it's in a quoted text or
   inside a word, as in a URL.
 - A key is made of ASCII letters, digits, `_`, `-` and `.`, and doesn't end in `-`. A value is a text
   or a list of texts.
 - Quote a text that's empty, starts with `[` or `"`, has blanks at an end, would start a comment, or is
   a list's item with `,` or `]` in it. Inside quotes, the escapes are `\"`, `\\`, `\n` and `\t`.
+- A `"` only quotes a text that starts with it, so `notify = send --to "ops #2"` has to be written
+  `notify = "send --to \"ops #2\""`. A line is malformed if an unquoted value, item or path would end, at a
+  comment or at a list's `,` or `]`, after an odd number of `"`, and the line has another `"` later.
+- A `'` is an ordinary character, and quotes nothing. That goes for paths too, so `include_if_exists 'a.conf'`
+  looks for a name that has two of them.
 - Also quote a value that starts with `+` or `-`, any blanks and then `[`. So the typos `admins =+ [cy]`
   and `admins-= [bo]` are both malformed lines. To remove an item, set the list again without it.
 - An include's path starts in the folder of the file that has it. It may use `..` and links, as long

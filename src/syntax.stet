@@ -138,6 +138,13 @@ fn parse_bare(edit input: Scanner, delimiters: AsciiSet) -> Text {
     fail Malformed { message: "expected a value, or \"\" for an empty one" }
   }
 
+  // Otherwise `notify = send --to "ops #2"` would silently be cut short.
+  if text.count("\"") % 2 == 1 and input.rest.has('"') {
+    fail Malformed {
+      message: `a #, comma or ] between two " would end the text there, so quote the whole text`,
+    }
+  }
+
   text
 }
 
