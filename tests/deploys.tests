@@ -2,7 +2,7 @@
 import file_details
 import io
 import layers { Place }
-import system { At, FileTime, Stat }
+import system { At, FileTime, Stat, any_path }
 import ./helpers { load, load_error, make_link, new_loader }
 
 with layers
@@ -182,6 +182,44 @@ test "if the size or the time differs, the name that was read says whether it's 
     else => {
       Fs.stat_path.answer_next(:failed(:other))
       expect load_error("a.conf").problem == :unreadable("b.conf", :other)
+    }
+  }
+}
+
+test "include_once fails if a file looks like one that has gone from the name that it was read by" {
+  layers.fake_folder("config", [
+    ("a.conf", "include_once a\ninclude slow\ninclude_once b\n"),
+    ("a", "n += [a]\n"),
+    ("b", "n += [b]\n"),
+    ("slow", "\n"),
+  ])
+
+  layers.fake_folder("new", [("a", "n += [A]\n"), ("b", "n += [B]\n")])
+  time = FileTime.from_seconds(1)
+  for path in ["config/a", "new/a", "new/b"] { file_details.set_times(any_path(path), time, time) }
+
+  // Call 4 starts the include of slow.
+  var deploy = Deploy { replacements: [Replacement { name: "a", at: 4 }], reuses_inodes: true }
+  kind = each("new file", "hard link", "other time", "same name")
+  if kind == "hard link" {
+    io.remove("config/b")
+    file_details.make_hard_link("config/a", "config/b")
+  } else {
+    deploy.replacements.push(Replacement { name: "b", at: 5 })
+  }
+
+  match kind {
+    "other time" => {
+      file_details.set_times("new/b", FileTime.from_seconds(2), time)
+      expect load_during(deploy).list("n") == ["a", "B"]
+    }
+    "same name" => {
+      layers.fake_folder("config", [("a.conf", "include_once a\ninclude slow\ninclude_once a\n")])
+      expect load_during(deploy).list("n") == ["a"]
+    }
+    else => expect load_during(deploy) fails layers.Error {
+      problem: :changed("b"),
+      chain: [Place { file: "a.conf", line: 3 }],
     }
   }
 }
