@@ -121,11 +121,16 @@ pub fn Chain.enter(edit self, edit files: Files, take name: Name, kind: IncludeK
   claim before Files.read(_, asked) { kind != :once or not (old @already_read).has_name(asked) }
   claim if succeeds { @remembers_since(old self) }
 
-  // A skip reads nothing. Its name has been read, or has the id of a file that has.
+  // A skip reads nothing. Its name has been read, or this call saw it lead to the same file as a
+  // name that has. An id that was only seen earlier may be another file's by now.
   claim if succeeds and result.kind == :skipped {
     Files.read never called
       and ((old @already_read).has_name(old name)
-        or any id in (old @already_read).ids() { was_seen(old name, id) })
+        or any Files.identify(_, other) returned now {
+          (old @already_read).has_name(other)
+            and (old @already_read).ids().has(now.id)
+            and was_seen(old name, now.id)
+        })
   }
 
   // The file has no more lines than bytes.
