@@ -1,15 +1,6 @@
 # Notes
 
 ## Open questions
-- `include_once` skips a file that has been read, but a file that includes itself has to be reported as a
-  cycle (rule 2). The rule wins, so `include_once` of a file that's still being read is a cycle, and not
-  a skip. Two roles that each `include_once` the other fail, as does `include_once *.conf` in a file that
-  matches it. Is that wanted?
-- Rule 12 rests on what the disk shows, which can fall short during a deploy. Once a file has gone from the
-  name that it was read by, it's known by its device, inode, size and modification time, so a new file
-  that gets all four is skipped. And if a file is replaced between being looked up and being read, its
-  other names are judged by the old version. Closing both gaps would take holding every file open until
-  the load ends, which a folder of 20,000 fragments seldom allows. Is this close enough?
 - A package can neither ask where a link leads nor open a file without following links. So `refuse_links`
   looks before and after each read or listing, which leaves rules 1 and 11 a gap in a program that needs it.
   A link that's swapped in between is followed, though the load then fails. If it's also swapped out again,
@@ -37,7 +28,8 @@
 10. An optional include hides nothing but absence, and I can see each one that found nothing.
 11. No folder outside my root is listed, and no error reveals a name from one. This needs `refuse_links`
     in the same programs as rule 1 does.
-12. `include_once` never applies a file a second time, and never skips one that the load hasn't read.
+12. `include_once` never skips a file that the load hasn't read. It never applies a file a second time,
+    except that one that changes during a load may be applied again by another name.
 13. I can see every skip, with the chain of includes that led to it.
 14. One deploy that switches a link or renames files into place never silently drops a file that's there
     throughout the load. The load may fail instead.
@@ -52,8 +44,12 @@
   replaced while it's being read, an include of that name is still a cycle. By another name, such as a
   link, the new version counts as another file.
 - For `include_once`, a file that's replaced still counts as read under the name that it was read by. By
-  any other name, even one that was skipped before, the new version is another file and the old one isn't.
-  A file that's edited in place is still the same file.
+  any other name, even one that was skipped before, the new version is another file. A file that's edited
+  in place is still the same file, as long as the last name that it was read by leads to it.
+- A name that leads to the inode that it did before is taken to lead to the same file, even if it was
+  replaced twice meanwhile.
+- `include_once` of a file with the inode, size and time of one that's still being read is a cycle, even if
+  that one has been replaced.
 - `include_once` of a file that was read and then removed is an error, as for any missing file.
 - A loop is a cycle if all its files are within the depth limit. A longer one is reported as too deep.
 - The top file is confined like any include.

@@ -128,8 +128,10 @@ include_once shared/*.conf
 - `include_once` acts as `include` does, but skips a file that this load has already read, by any kind of
   include. Each match of a pattern is judged when its turn comes. This word can't be a key either.
 - A link or a hard link to a file counts as that file, and a copy doesn't. A file that's replaced during
-  the load still counts as read under the name that it was read by. By any other, it's then known by its
-  inode, size and modification time, so a new file that a deploy gives all three is taken for it.
+  the load still counts as read under the name that it was read by. By another name, a file that changes
+  may be applied again.
+- If a file has the inode, size and modification time of one that was read by another name, and that name no
+  longer leads to it, the load can't tell them apart. It fails there with `changed(file)`.
 - A skipped file sets nothing, adds nothing to the load's size, and is never too deep. A name that's
   missing or outside the root is still an error.
 - **A file that's still being read is a cycle, and isn't skipped.** So two files can't `include_once` each
@@ -230,13 +232,12 @@ test "the host's port wins" with layers {
   absent, each pattern with no match and each skip, in order, with its kind, its name and its includes.
 
 **During a deploy, those four can fail with no error.** A load can mix two releases.
-`include_once` can apply a file twice if it has two names, or skip a new file
-that has the inode, size and modification time of an old one. REVIEWS.md has the cases.
+`include_once` can apply a file twice if it has two names.
 
 **Proved, even if files change during the load:**
 - **Lines.** Every setting that was read goes into the merge, with the file and line that said it.
 - **Skips.** `include_once` never reads a name that the load has read. It only skips such a name, or one
-  whose device and inode the load has seen under such a name.
+  that it has just seen lead to the same device and inode as such a name.
 - **Patterns.** Of the names that the disk lists, a pattern takes just those that fit it, each once and in
   byte order. It leaves out hidden names unless it asks for them. Splitting the path at its stars is only
   tested.

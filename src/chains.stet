@@ -99,9 +99,11 @@ pub fn Chain.enter(edit self, edit files: Files, take name: Name, kind: IncludeK
     }
   }
 
-  // Any other file is read, unless it's too deep or `include_once` skips it.
+  // Any other file is read, unless it's too deep, or `include_once` skips it or can't tell if it
+  // should.
   claim fails :cycle(_)
     or (kind == :once and succeeds and result.kind == :skipped)
+    or (kind == :once and fails :changed(_) and Files.still_has returned false)
     or (fails problem and Files.identify failed problem)
     or if old @open.size <= old @depth_limit { Files.read called } else { fails :too_deep(_, _) }
 
@@ -157,8 +159,8 @@ pub fn Chain.enter(edit self, edit files: Files, take name: Name, kind: IncludeK
       @open[at].name != name and (@open[at].version.id != version.id or has_gone(@open[at]))
     }
 
-    // `include_once` knows a version even if its first name has gone, and a skip would hide the
-    // cycle.
+    // For `include_once`, a file that looks just like an open one is a cycle, even if that one's
+    // name has gone.
     is_known = kind == :once and file.version == version
     if is_known or file.is_same(edit files, name, version.id) {
       prove every disk: Snapshot {
@@ -443,8 +445,10 @@ pub spec fn Chain.remembers_since(self, was: Chain) -> Bool {
 
 // The file's name was seen to lead to another file, or to none.
 spec fn has_gone(file: OpenFile) -> Bool {
-  Files.identify(_, file.name) failed :unreadable(_, :missing)
-    or any Files.identify(_, name) returned now { name == file.name and now.id != file.version.id }
+  Files.identify(_, file.name) failed :unreadable(
+    _,
+    :missing | :not_folder | :is_folder | :not_file,
+  ) or any Files.identify(_, name) returned now { name == file.name and now.id != file.version.id }
 }
 
 spec fn ids_of(open: [OpenFile]) -> [FileId] { open.map(file => file.version.id) }

@@ -112,7 +112,10 @@ pub fn Files.identify(edit self, name: Name) -> Version fails Problem {
 // Says whether `name` still leads to the file with this id. A file that's replaced gets a new id,
 // and the disk may give its old one to another file.
 pub fn Files.still_has(edit self, name: Name, id: FileId) -> Bool fails Problem {
-  now = @identify(name) catch :unreadable(_, :missing) { return false }
+  now = @identify(name) catch :unreadable(_, :missing | :not_folder | :is_folder | :not_file) {
+    return false
+  }
+
   now.id == id
 }
 

@@ -46,8 +46,18 @@ pub fn ReadFiles.add(edit self, name: Name, version: Version) {
 // Says whether the file `name`, which was just found at this version, is one of these.
 pub fn ReadFiles.has(self, edit files: Files, name: Name, version: Version) -> Bool fails Problem {
   claim if @has_name(name) { succeeds and result }
-  claim if succeeds and result { @has_name(name) or @ids().has(version.id) }
-  claim if fails problem { problem is not :cycle(_) and Files.identify failed problem }
+  claim if succeeds and result {
+    @has_name(name)
+      or (@ids().has(version.id)
+        and any Files.identify(_, other) returned now { @has_name(other) and now.id == version.id })
+  }
+
+  claim if fails problem {
+    problem is not :cycle(_)
+      and (Files.identify failed problem
+        or (problem == :changed(name.text()) and Files.still_has returned false))
+  }
+
   claim every Files.identify(_, looked_up) returned _ { looked_up != name }
   claim every disk: Snapshot {
     if has_read_from(disk) and @is_on(disk) and disk.id_of(name) == :found(version.id) {
@@ -58,9 +68,14 @@ pub fn ReadFiles.has(self, edit files: Files, name: Name, version: Version) -> B
   if @labels.has("{name}") { return true }
   earlier = @by_id.get(version.id) else return false
 
-  // The id alone proves nothing, since a new file may have been given it. The version shows that
-  // it's the same file even if its first name has gone, and that name shows it even after an edit.
-  earlier.version == version or files.still_has(names.from_root(earlier.label), version.id)
+  // The id alone proves nothing, since a new file may have been given it. The name that was read
+  // shows that it's the same file, even after an edit.
+  if files.still_has(names.from_root(earlier.label), version.id) { return true }
+
+  // This is either that file or a new one that looks just like it, so a skip might lose its
+  // settings and a read might repeat them.
+  if earlier.version == version { fail :changed("{name}") }
+  false
 }
 
 pub spec fn ReadFiles.ids(self) -> [FileId] { @by_id.keys() }

@@ -140,9 +140,8 @@ test "a file that's replaced still counts as read under the name that it was rea
   expect load_during(replacing("b.conf", at)).list("n") == [item]
 }
 
-test "by another name, its old version is still skipped, and its new one is read once" {
-  write_deploy("include b.conf\ninclude_once hard.conf\n" + "include_once link.conf\n".repeat(2))
-  file_details.make_hard_link("config/b.conf", "config/hard.conf")
+test "by another name, its new version is read once" {
+  write_deploy("include b.conf\n" + "include_once link.conf\n".repeat(2))
   make_link("link.conf", "b.conf")
   expect load_during(replacing("b.conf", 4)).list("n") == ["b", "B"]
 }
@@ -222,6 +221,25 @@ test "include_once fails if a file looks like one that has gone from the name th
       chain: [Place { file: "a.conf", line: 3 }],
     }
   }
+}
+
+test "it fails so whatever has become of that name, unless the lookup itself fails" {
+  write_deploy("include b.conf\ninclude_once c.conf")
+  stat = stat_of("config/b.conf")
+  changed = layers.Problem.changed("c.conf")
+  (now, problem) = each<(Fs.stat_path, layers.Problem)>(
+    (:failed(:missing), changed),
+    (:failed(:not_folder), changed),
+    (:ok(stat_of("config")), changed),
+    (:failed(:other), :unreadable("b.conf", :other)),
+  )
+
+  // These answer for a.conf, b.conf, c.conf, and then b.conf again.
+  for answer in [stat_of("config/a.conf"), stat, stat] { Fs.stat_path.answer_next(:ok(answer)) }
+  Fs.stat_path.answer_next(now)
+  expect load_error("a.conf")
+    == layers.Error { problem, chain: [Place { file: "a.conf", line: 2 }] }
+  expect "{changed}" == "can't be sure of c.conf, since files changed during the load"
 }
 
 test "a file that was read and then removed is missing, and not skipped" {
