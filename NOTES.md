@@ -61,6 +61,10 @@
   the file's handle can't see, the file counts as absent, and rule 10 doesn't cover that.
 - A root from `grants.readable_files` only lists its own folder, and only shows the names that it allows.
 - Names that aren't UTF-8 are matched, ordered and counted by their bytes on the disk.
+- An include's path stands for exactly its own bytes, so only a pattern can include a name that isn't UTF-8.
+  The top file's name, and each name in an origin, a source or an error, is spelled as by
+  `system.decode_file_name`. The marked call's path counts in both spellings, which only differ if it has a
+  character from U+10FE80 to U+10FEFF.
 - A `*` is only special in the include's own path, and not in the name of a match or of the including
   file's folder.
 - If a folder on the way to an optional file is really a file, that's an error and not absence.

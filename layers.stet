@@ -6,6 +6,7 @@
 pub module
 
 import grants
+import system
 import ./src/errors
 import ./src/files { Files, bytes_read }
 import ./src/includes
@@ -56,10 +57,15 @@ pub restricted fn Loader.allow_outside(edit self, path: Str, take file: grants.R
   weakens "Whoever can write to this file outside the root chooses the program's settings."
   claim Files.add_outside called
   claim before Files.add_outside(_, name, handle) {
-    name == names.from_root(path) and identical(handle, old file)
+    (name == names.from_root(path) or name == names.from_root(system.decode_file_name(path)))
+      and identical(handle.value, old file)
   }
 
-  @files.add_outside(names.from_root(path), file)
+  // The path may be spelled as a listing gave it, or as an include writes it. The two only differ
+  // if it has one of the characters that stand for bytes.
+  shared_file = Frozen.of(file)
+  @files.add_outside(names.from_root(path), shared_file)
+  @files.add_outside(names.from_root(system.decode_file_name(path)), shared_file)
 }
 
 // Loads the file `top`, which is named from the root. Each call reads the files afresh.

@@ -12,7 +12,7 @@ import ./names { Name }
 pub type Files {
   root: grants.Readable,
   refuses_links: Bool,
-  outside: Map<Name, grants.Readable>,  // Each handle is for one file, which it calls ".".
+  outside: Map<Name, Frozen<grants.Readable>>,  // Each handle is for one file, which it calls ".".
 }
   claim every pub method except [add_outside] { identical(@outside, old @outside) }
   claim every pub method {
@@ -26,7 +26,7 @@ pub fn Files.new(take root: grants.Readable, refuses_links: Bool) -> Files {
   Files { root, refuses_links, outside: Map() }
 }
 
-pub fn Files.add_outside(edit self, take name: Name, take file: grants.Readable) {
+pub fn Files.add_outside(edit self, take name: Name, take file: Frozen<grants.Readable>) {
   // The name gets this handle, even if it had one, and every other name keeps its own.
   claim every other: Name {
     identical(
@@ -350,7 +350,7 @@ fn Files.has_link(self, path: Str) -> Bool {
 // A name stands for the file that the marked call gave for it, or else for that path in the root.
 spec fn Files.leads_to(self, name: Name, handle: grants.Readable, below: Str) -> Bool {
   if @outside.get(name) is some(file) {
-    identical(handle, file) and below == "."
+    identical(handle, file.value) and below == "."
   } else {
     identical(handle, @root) and name.is_in_root() and below == name.text()
   }

@@ -1,5 +1,8 @@
 // The names of config files, each with one spelling. This module goes by the text of a path alone.
 // Links are dealt with where a file is opened.
+//
+// A name is spelled as Stet spells a file's, in which a few characters stand for bytes that aren't
+// UTF-8. So a name that really has one of those characters has to be escaped.
 import system
 
 // A name starts at the root, unless it's absolute. It goes up `climbs` folders, and then down
@@ -22,9 +25,9 @@ pub fn from_root(path: Str) -> Name {
 // Resolves a path that's written in this file, and so starts in this file's folder.
 pub fn Name.beside(self, path: Str) -> Name {
   claim terminates
-  claim result.spot() == destination(@spot().parent(), path)
+  claim result.spot() == destination(@spot().parent(), system.decode_file_name(path))
 
-  @follow("..").follow(path)
+  @follow("..").follow(system.decode_file_name(path))
 }
 
 pub fn Name.folder(self) -> Name {

@@ -103,6 +103,13 @@ skipped alias.conf (included by top.conf:2)
 skipped hard.conf (included by top.conf:3)
 read copy.conf (included by top.conf:4)' top.conf --sources
 
+# The first name has the character U+10FEFF, and the second the byte that Stet spells with it.
+odd=$(printf 'x\364\217\273\277.conf')
+echo 'n += [character]' > "config/$odd"
+echo 'n += [byte]' > "config/$(printf 'x\377.conf')"
+printf '%s\n' "include $odd" "include_if_exists $odd" 'include_once x*.conf' > config/top.conf
+test "$(./why config top.conf n | head -n 1)" = 'n = [character, character, byte]'
+
 mkdir config/roles
 awk 'BEGIN {
   for (n = 10000; n < 30000; n++) {
