@@ -7,6 +7,7 @@ pub module
 
 import grants
 import system
+import ./src/chains
 import ./src/errors
 import ./src/files { Files, bytes_read }
 import ./src/includes
@@ -55,7 +56,8 @@ pub fn Loader.new(take root: grants.Readable, refuse_links: Bool = false) -> Loa
 // Nothing beside that file is allowed, so each outside file that it includes needs its own call.
 pub restricted fn Loader.allow_outside(edit self, path: Str, take file: grants.Readable) {
   weakens "Whoever can write to this file outside the root chooses the program's settings."
-  claim Files.add_outside called
+  claim Files.add_outside(_, names.from_root(path)) called
+  claim Files.add_outside(_, names.from_root(system.decode_file_name(path))) called
   claim before Files.add_outside(_, name, handle) {
     (name == names.from_root(path) or name == names.from_root(system.decode_file_name(path)))
       and identical(handle.value, old file)
@@ -90,6 +92,10 @@ pub fn Loader.load(
   claim before Files.list { bytes_read() <= size_limit }
   claim bytes_read() <= size_limit
     or (fails Error { problem: :too_large(_, _), .. } and Files.list called)
+
+  // So is one that fails, which may have been fetched and isn't counted.
+  claim before Files.list { Files.list never failed _ }
+  claim before chains.Chain.enter { Files.list never failed _ }
 
   // The config, or else the error, is the one that the lines of the files call for.
   claim every disk: Snapshot {

@@ -445,10 +445,9 @@ pub spec fn Chain.remembers_since(self, was: Chain) -> Bool {
 
 // The file's name was seen to lead to another file, or to none.
 spec fn has_gone(file: OpenFile) -> Bool {
-  Files.identify(_, file.name) failed :unreadable(
-    _,
-    :missing | :not_folder | :is_folder | :not_file,
-  ) or any Files.identify(_, name) returned now { name == file.name and now.id != file.version.id }
+  (any Files.identify(_, name) failed :unreadable(_, reason) {
+    name == file.name and reason is :missing | :not_folder | :is_folder | :not_file
+  }) or any Files.identify(_, name) returned now { name == file.name and now.id != file.version.id }
 }
 
 spec fn ids_of(open: [OpenFile]) -> [FileId] { open.map(file => file.version.id) }

@@ -36,6 +36,10 @@ pub fn expand(
   claim bytes_read() <= size_limit
     or (fails Error { problem: :too_large(_, _), .. } and Files.list called)
 
+  // A listing that fails isn't counted, so nothing is read or listed after it.
+  claim before Files.list { Files.list never failed _ }
+  claim before Chain.enter { Files.list never failed _ }
+
   // The result has every line that sets or extends a key, in order, each with its file, its number
   // and its includes. It only fails if a line is at fault, and then with the first one's chain.
   claim every disk: Snapshot {
