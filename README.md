@@ -60,7 +60,8 @@ so **one listing may be fetched whole before it's refused,** however large it is
 The limit is on the bytes that are read, and a load takes more memory than that. 4,000,000 bytes of the
 shortest settings take about 300 MB. Each also keeps its file's name, so under a name of 1,000 bytes they
 take 2.3 GB. And 4,000,000 bytes of optional includes that each go through 1,000 absent folders take half a
-minute. Choose a lower limit if you don't trust everyone who can write to the root.
+minute. With `refuse_links`, 1,000 includes of a file that's 500 folders deep take as long, and the limit has room
+for 400,000. Choose a lower limit if you don't trust everyone who can write to the root.
 
 In the text of an error, an origin, a source or an explanation, a newline in a file's name is shown as
 `\n`, and a carriage return as `\r`, so a name can't forge a line in a log. The names in their fields
@@ -194,10 +195,12 @@ even if the link stays in the root. The root itself may still be a link, and the
 one. Other programs don't need this.
 
 The load looks at each name on the way before it reads or lists, and again afterward. If one has changed, it
-fails with `changed(file)`, and uses nothing that it got. That can miss a link that's swapped in and out again
-within one tick of the disk's clock, or by someone who puts the folder's time back. So **if you don't trust
-everyone who can write to the root, keep it out of any place that says `including`.** Listing the root on a
-line of its own as well isn't enough.
+fails with `changed(file)`, and uses nothing that it got. So a load can fail if anything is added to a folder on
+the way, or removed from it, just then.
+
+Those looks can miss a link that's swapped in and out again within one tick of the disk's clock, or by someone
+who puts the folder's time back. So **if you don't trust everyone who can write to the root, keep it out of any
+place that says `including`.** Listing the root on a line of its own as well isn't enough.
 
 ## Testing your program
 `with layers` gives a test a disk in memory, and `fake_folder` fills it:
@@ -231,8 +234,8 @@ test "the host's port wins" with layers {
 - **`sources` lists just what was picked up:** each file that was read, each optional file that was
   absent, each pattern with no match and each skip, in order, with its kind, its name and its includes.
 
-**During a deploy, those four can fail with no error.** A load can mix two releases.
-`include_once` can apply a file twice if it has two names.
+**During a deploy, those four can fail with no error.** A load can mix two releases, and `include_once` can
+apply a file twice if it has two names. That [one deploy drops no file](#loading-during-a-deploy) is only tested.
 
 **Proved, even if files change during the load:**
 - **Lines.** Every setting that was read goes into the merge, with the file and line that said it.
@@ -242,9 +245,8 @@ test "the host's port wins" with layers {
   byte order. It leaves out hidden names unless it asks for them. Splitting the path at its stars is only
   tested.
 - **Absence.** A file or folder only counts as absent if the disk says that it's missing, and a file only if it
-  says so twice. A name outside the
-  root that wasn't allowed never does. That a missing file does count, and a broken link doesn't, is only
-  tested.
+  says so twice. A name outside the root that wasn't allowed never does. That a missing file does count, and
+  a broken link doesn't, is only tested.
 - **Cycles.** An include of a file that's still being read fails as a cycle, with each include of the
   loop, unless a lookup fails first. Another name counts as that file if both names lead to the same device
   and inode. If the first name has gone, `include_once` may go by the device, inode, size and modification
@@ -255,8 +257,8 @@ test "the host's port wins" with layers {
   rest are read, and all folders are listed, through the root's handle: the one that you gave `Loader.new`.
   It's asked for that very path, with `.` and `..` resolved. Links are checked at run time, as below.
 - **Size.** No load takes in more bytes than the size limit, however often files are included, and even
-  if one grows meanwhile. The one exception is a listing that passes the limit. The load then fails, and
-  reads and lists nothing more.
+  if one grows meanwhile. The one exception is a listing that passes the limit, or that's thrown away
+  because its folder changed. The load then fails, and reads and lists nothing more.
 - **Includes can't go on forever,** since a load takes no more lines and matches than its size limit has
   bytes. Parsing, resolving a path, matching and merging end too. Finishing one lookup, read or listing is
   only tested, and a load does hang if a file that the marked call allowed is swapped for a pipe as it's read.
@@ -280,7 +282,6 @@ root is spelled, the order of `keys()`, the wording of errors, `explain` and sou
 that an error holds no value, and that build rules can forbid the marked call. Whole loads are compared
 with a plain model on generated folders, which have links, patterns, optional includes, `include_once`,
 marked calls, empty values, malformed lines and tight size limits. Others are loaded while a deploy
-replaces their files, on a disk that reuses inode numbers, or switches a link before or during each call. So
-it's only tested that one deploy drops no file. The largest inputs tried are a file of a million
-lines, includes 20,000 deep, a stray file of 1.5 GB, 16 files that each include the next three times, and a
-folder of 20,000 fragments that share one file.
+replaces their files, on a disk that reuses inode numbers, or switches a link before or during each call. The
+largest inputs tried are a file of a million lines, includes 20,000 deep, a stray file of 1.5 GB, 16 files that
+each include the next three times, and a folder of 20,000 fragments that share one file.
