@@ -11,6 +11,7 @@ import system { FakeDisk }
 with Fs, Disk, FileInfo, FileControl = FakeDisk.new()
 
 // Puts each (name, contents) in `folder` on the fake disk, and replaces any file with that name.
+// A name is spelled as by `system.decode_file_name`.
 pub fn fake_folder(folder: Str, files: [(Str, Str)]) {
   for (name, contents) in files { Fs.write_file("{folder}/{name}", contents.bytes) }
 }
