@@ -103,3 +103,29 @@ test "a later layer can empty a list or a text" {
   expect history_of(config, "motto") == ["web1.conf:1 -> base.conf:2", "web1.conf:3"]
   expect history_of(config, "users") == ["web1.conf:1 -> base.conf:3", "web1.conf:4"]
 }
+
+test "extending a text is only reported if every file has been read" {
+  (word, message) = each(
+    ("include", "top.conf:3: can't read gone.conf: no such file or folder"),
+    (
+      "include_if_exists",
+      "top.conf:2: can't extend port, since top.conf:1 didn't set it to a list",
+    ),
+  )
+
+  layers.fake_folder("config", [("top.conf", "port = 80\nport += [81]\n{word} gone.conf\n")])
+  expect "{load_error("top.conf")}" == message
+}
+
+test "a later line may turn a text into a list, and back" {
+  lines = "x = a\nx = [b]\nx += [c]\n"
+  layers.fake_folder("config", [("top.conf", lines)])
+  as_list = load("top.conf")
+  items = as_list.get("x")?.items() else panic("x is a list")
+  expect as_list.list("x") == ["b", "c"] and items.map(item => item.origin.line) == [2, 3]
+
+  layers.fake_folder("config", [("top.conf", "{lines}x = d\n")])
+  as_text = load("top.conf")
+  expect as_text.text("x") == "d" and as_text.get("x")?.items() is none
+  expect history_of(as_text, "x") == ["top.conf:1", "top.conf:2", "top.conf:3", "top.conf:4"]
+}

@@ -161,3 +161,55 @@ test "where there's no link, refusing links changes no answer" {
   file_details.chmod("config/shut", 0)
   expect outcome([]) == (load("top.conf").text("key") catch error { "{error}" })
 }
+
+test "a program that refuses links skips a hard link, but not a link, and no broken one is absent" {
+  layers.fake_folder("config", [("a.conf", "n += [a]\n")])
+  make_link("link.conf", "a.conf")
+  make_link("broken.conf", "gone.conf")
+  file_details.make_hard_link("config/a.conf", "config/hard.conf")
+  var loader = careful_loader()
+
+  layers.fake_folder("config", [("top.conf", "include a.conf\ninclude_once link.conf\n")])
+  expect outcome([])
+    == "top.conf:2: link.conf goes through a link, and this program refuses every link"
+
+  layers.fake_folder("config", [("top.conf", "include a.conf\ninclude_once hard.conf\n")])
+  config = loader.load("top.conf")
+  expect config.list("n") == ["a"]
+  expect config.explain_sources().ends_with("\nskipped hard.conf (included by top.conf:2)")
+
+  layers.fake_folder("config", [("top.conf", "include a.conf\ninclude_if_exists broken.conf\n")])
+  expect loader.load("top.conf") fails layers.Error { problem: :link_forbidden("broken.conf"), .. }
+}
+
+test "a newline in a refused link's name is shown as an escape, and is exact in the problem" {
+  layers.fake_folder("config", [("top.conf", `include "x\ny"` + "\n"), ("a.conf", "n += [a]\n")])
+  make_link("x\ny", "a.conf")
+  expect outcome([]) == `top.conf:1: x\ny goes through a link, and this program refuses every link`
+
+  var loader = careful_loader()
+  expect loader.load("top.conf") fails layers.Error { problem: :link_forbidden("x\ny"), .. }
+}
+
+test "a file that's added beside one that's being read only stops a program that refuses links" {
+  layers.fake_folder("config", [
+    ("top.conf", "include conf.d/a.conf\n"),
+    ("conf.d/a.conf", "n += [a]\n"),
+  ])
+
+  layers.fake_folder("new", [("notes.txt", "\n")])
+
+  // Call `at` is the one that reads a.conf.
+  (refuse_links, at, expected) = each(
+    (true, 15, "top.conf:1: can't be sure of conf.d/a.conf, since files changed during the load"),
+    (false, 3, "a"),
+  )
+
+  steps: List<Step> = [Step { at, from: "new/notes.txt", to: "config/conf.d/notes.txt" }]
+  var loader = layers.Loader.new(grants.readable("./config"), refuse_links)
+  said = with Fs = Meddler { steps } {
+    loader.load("top.conf").list("n").join(" ") catch error { "{error}" }
+  }
+
+  expect said == expected and Fs.files.has("config/conf.d/notes.txt")
+}

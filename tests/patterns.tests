@@ -201,3 +201,18 @@ test "a restricted root only lists its own folder, and only the names that it al
   write_top("include_if_exists d/*")
   expect loader.load("top.conf") fails layers.Error { problem: :unreadable("d", :denied), .. }
 }
+
+test "a name that the marked call allowed is no match unless the folder has it" {
+  layers.fake_folder("/etc/fleet", [("tls.conf", "tls = on\n")])
+  write_top("include d/*.conf\ninclude d/tls.conf")
+  io.make_folders("config/d")
+  var loader = new_loader()
+  loader.allow_outside("d/tls.conf", grants.readable("/etc/fleet/tls.conf"))
+  config = loader.load("top.conf")
+  expect config.text("tls") == "on"
+  expect config.explain_sources() == """
+    read top.conf
+    no match for d/*.conf (included by top.conf:1)
+    read d/tls.conf (included by top.conf:2)
+    """
+}

@@ -47,3 +47,11 @@ test "a ' is an ordinary character in a path too" {
 
   expect load("top.conf").text("x") == "quoted"
 }
+
+test "in an unquoted text, a quote counts even after a backslash" {
+  layers.fake_folder("config", [("top.conf", `x = a\" # b"` + "\n")])
+  expect load_error("top.conf").problem == :malformed(advice)
+
+  layers.fake_folder("config", [("top.conf", `x = a\"b\" # c"` + "\n")])
+  expect load("top.conf").text("x") == `a\"b\"`
+}

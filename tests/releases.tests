@@ -160,3 +160,22 @@ test "nor does a pattern lose a file that's renamed into place as its folder is 
     expect n == :list(["a", "b"])
   }
 }
+
+test "a pattern fails if any file is added to its folder as that's listed" {
+  (folder, shown) = each(("conf.d", "conf.d"), ("x\ny", `x\ny`))
+  layers.fake_folder("config", [
+    ("top.conf", "{each(Word.all).text} \"{shown}/*.conf\"\n"),
+    ("{folder}/a.conf", "n += [a]\n"),
+  ])
+
+  layers.fake_folder("new", [("notes.txt", "\n")])
+
+  // Calls 0 and 1 find top.conf and read it. Call 2 looks at the folder, and call 3 lists it.
+  to = any_path("config/{folder}/notes.txt")
+  var loader = new_loader()
+  message = with Fs = Meddler { steps: [Step { at: 3, from: "new/notes.txt", to }] } {
+    "{loader.load("top.conf").keys()}" catch error { "{error}" }
+  }
+
+  expect message == "top.conf:1: can't be sure of {shown}, since files changed during the load"
+}
