@@ -2,64 +2,21 @@
 import file_details
 import io
 import layers { Place }
-import system { At, FileTime, Stat, any_path }
+import system { FileTime, Stat, any_path }
 import ./helpers { load, load_error, make_link, new_loader }
+import ./meddling { Meddler, Rename }
 
 with layers
 
-// A file in new/ takes the place of its namesake in the root, after the load has made `at` calls.
-data Replacement { name: Text, at: Int }
-
-// The fake disk never repeats an inode number. Real ones, such as ext4, give a new file the number
-// of one that has just gone, and `reuses_inodes` does that here.
-type Deploy {
-  replacements: List<Replacement>,
-  reuses_inodes: Bool = false,
-  calls: Int = 0,
-  freed: List<Int> = [],
-  reused: Map<Int, Int> = Map(),  // the number that's shown in place of the fake disk's
+// The file in new/ takes the place of its namesake in the root, just before call `at`.
+fn replacement(name: Str, at: Int) -> Rename {
+  Rename { at, from: any_path("new/{name}"), to: any_path("config/{name}") }
 }
 
-Deploy is Fs {
-  forward begin, write, list, list_with_stat, prefetch, mkdir, mkdir_above, rename, remove
-
-  fn stat_path(edit self, at: At) -> Fs.stat_path {
-    @advance()
-    match Fs.stat_path(at) {
-      :ok(stat) => :ok(Stat { ..stat, inode: @shown(stat.inode) })
-      :failed(reason) => :failed(reason)
-    }
-  }
-
-  fn read(edit self, at: At, max_bytes: Int) -> Fs.read {
-    @advance()
-    Fs.read(at, max_bytes)
-  }
-}
-
-fn Deploy.advance(edit self) {
-  for replacement in @replacements.filter(each => each.at == @calls) { @replace(replacement.name) }
-  @calls += 1
-}
-
-fn Deploy.replace(edit self, name: Str) {
-  if @reuses_inodes {
-    if @freed.pop() is some(inode) { @reused[inode_of("new/{name}")] = inode }
-    @freed.push(@shown(inode_of("config/{name}")))
-  }
-
-  expect Fs.rename(:path("new/{name}"), :path("config/{name}")) == :done
-}
-
-fn Deploy.shown(self, inode: Int) -> Int { @reused.get(inode) else inode }
-
-fn inode_of(path: Path) -> Int {
-  :ok(stat) = Fs.stat_path(:path(path)) else panic("the test wrote it")
-  stat.inode
-}
+fn replacing(name: Str, at: Int) -> Meddler { Meddler { renames: [replacement(name, at)] } }
 
 fn load_during(
-  take deploy: Deploy,
+  take deploy: Meddler,
   depth_limit: Size = 16,
   size_limit: Size = layers.default_size_limit,
 ) -> layers.Config {
@@ -72,7 +29,7 @@ test "a file that includes itself is a cycle, even if it's replaced once it has 
   layers.fake_folder("new", [("a.conf", "admins += [ann]")])
 
   // The first two calls find a.conf and read it.
-  deploy = Deploy { replacements: [Replacement { name: "a.conf", at: 2 }] }
+  deploy = replacing("a.conf", 2)
   chain: List<Place> = [Place { file: "a.conf", line: 2 }]
   expect load_during(deploy) fails layers.Error { problem: :cycle(chain), chain }
 }
@@ -82,8 +39,8 @@ test "a file that's given the inode of one that was replaced isn't a cycle" {
     layers.fake_folder(folder, [("a.conf", "include b.conf"), ("b.conf", "port = 80")])
   }
 
-  deploy = Deploy {
-    replacements: [Replacement { name: "a.conf", at: 2 }, Replacement { name: "b.conf", at: 2 }],
+  deploy = Meddler {
+    renames: [replacement("a.conf", 2), replacement("b.conf", 2)],
     reuses_inodes: true,
   }
 
@@ -115,7 +72,7 @@ test "a file that grows during a load counts as it was when it was read" {
 
   // Calls 2 and 3 find b.conf and read it, and so do calls 4 and 5.
   (at, size, items) = each((2, 50, "xy xy"), (3, 50, "xy xy"), (4, 49, "x xy"), (5, 49, "x xy"))
-  deploy = Deploy { replacements: [Replacement { name: "b.conf", at }] }
+  deploy = replacing("b.conf", at)
   if each(true, false) {
     expect load_during(deploy, size_limit: size).list("n").join(" ") == items
   } else {
@@ -131,8 +88,6 @@ fn write_deploy(top: Str) {
   layers.fake_folder("config", [("a.conf", top), ("b.conf", "n += [b]"), ("c.conf", "n += [c]")])
   layers.fake_folder("new", [("b.conf", "n += [B]"), ("c.conf", "n += [C]")])
 }
-
-fn replacing(name: Str, at: Int) -> Deploy { Deploy { replacements: [Replacement { name, at }] } }
 
 test "a file that's replaced still counts as read under the name that it was read by" {
   write_deploy("{each("include", "include_once")} b.conf\ninclude_once b.conf")
@@ -155,8 +110,8 @@ test "a name that was only skipped is read once it has a new file" {
 
 test "a file that's given the inode of one that was read isn't skipped" {
   write_deploy("include b.conf\ninclude_once c.conf")
-  deploy = Deploy {
-    replacements: [Replacement { name: "b.conf", at: 4 }, Replacement { name: "c.conf", at: 4 }],
+  deploy = Meddler {
+    renames: [replacement("b.conf", 4), replacement("c.conf", 4)],
     reuses_inodes: true,
   }
 
@@ -198,13 +153,13 @@ test "include_once fails if a file looks like one that has gone from the name th
   for path in ["config/a", "new/a", "new/b"] { file_details.set_times(any_path(path), time, time) }
 
   // Call 4 starts the include of slow.
-  var deploy = Deploy { replacements: [Replacement { name: "a", at: 4 }], reuses_inodes: true }
+  var deploy = Meddler { renames: [replacement("a", 4)], reuses_inodes: true }
   kind = each("new file", "hard link", "other time", "same name")
   if kind == "hard link" {
     io.remove("config/b")
     file_details.make_hard_link("config/a", "config/b")
   } else {
-    deploy.replacements.push(Replacement { name: "b", at: 5 })
+    deploy.renames.push(replacement("b", 5))
   }
 
   match kind {
@@ -266,13 +221,13 @@ type Call = Int where 0 <= it <= 8
 // The files that a file includes, and when it's replaced, if ever.
 data File { includes: List<FileIndex>, replaced_at: Call? } where includes.size <= 2
 
-fn outcome(take deploy: Deploy, depth_limit: Size) -> Text {
+fn outcome(take deploy: Meddler, depth_limit: Size) -> Text {
   load_during(deploy, depth_limit).explain("seen") catch error { "{error}" }
 }
 
 test "a deploy that changes no line changes no load" (files: [File; 3]) {
   word = each("include", "include_once")
-  var replacements = List<Replacement>()
+  var renames = List<Rename>()
   for index, file in files {
     name = names[index]
     includes = file.includes.map(other => "{word} {names[other]}").join("\n")
@@ -280,11 +235,11 @@ test "a deploy that changes no line changes no load" (files: [File; 3]) {
       layers.fake_folder(folder, [(name, "seen += [{name}]\n{includes}")])
     }
 
-    if file.replaced_at is some(at) { replacements.push(Replacement { name, at }) }
+    if file.replaced_at is some(at) { renames.push(replacement(name, at)) }
   }
 
   depth_limit = each(0..=3)
-  undisturbed = outcome(Deploy { replacements: [] }, depth_limit)
-  deploy = Deploy { replacements, reuses_inodes: each(false, true) }
+  undisturbed = outcome(Meddler { renames: [] }, depth_limit)
+  deploy = Meddler { renames, reuses_inodes: each(false, true) }
   expect outcome(deploy, depth_limit) == undisturbed
 }

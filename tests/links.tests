@@ -6,7 +6,7 @@ import grants
 import layers
 import system
 import ./helpers { Word, load, make_link }
-import ./meddling { Meddler, Step }
+import ./meddling { Meddler, Rename }
 
 with layers
 
@@ -49,19 +49,19 @@ fn write_disks(line: Str, spot: Spot) {
 }
 
 // Exchanges the name with the spare one, which is the link at first.
-fn swap(spot: Spot, at: Int) -> List<Step> {
+fn swap(spot: Spot, at: Int) -> List<Rename> {
   path = system.any_path("config/{spot.path}")
   [
-    Step { at, from: path, to: "aside" },
-    Step { at, from: "spare", to: path },
-    Step { at, from: "aside", to: "spare" },
+    Rename { at, from: path, to: "aside" },
+    Rename { at, from: "spare", to: path },
+    Rename { at, from: "aside", to: "spare" },
   ]
 }
 
 // Returns the key's value, or else the error.
-fn outcome(take steps: List<Step>) -> Text {
+fn outcome(take renames: List<Rename>) -> Text {
   var loader = careful_loader()
-  with Fs = Meddler { steps } {
+  with Fs = Meddler { renames } {
     loader.load("top.conf").text("key") catch error { "{error}" }
   }
 }
@@ -205,9 +205,9 @@ test "a file that's added beside one that's being read only stops a program that
     (false, 3, "a"),
   )
 
-  steps: List<Step> = [Step { at, from: "new/notes.txt", to: "config/conf.d/notes.txt" }]
+  renames: List<Rename> = [Rename { at, from: "new/notes.txt", to: "config/conf.d/notes.txt" }]
   var loader = layers.Loader.new(grants.readable("./config"), refuse_links)
-  said = with Fs = Meddler { steps } {
+  said = with Fs = Meddler { renames } {
     loader.load("top.conf").list("n").join(" ") catch error { "{error}" }
   }
 

@@ -5,7 +5,7 @@ import grants
 import layers
 import system { any_path }
 import ./helpers { Word, load, make_link, new_loader }
-import ./meddling { Meddler, Midway, Step }
+import ./meddling { Meddler, Midway, Rename }
 
 with layers
 
@@ -18,14 +18,14 @@ fn write_releases(link: Str, files: [(Str, Str)]) {
 }
 
 // Switches the link at the first of the `calls`, and then removes a name of v1's at each other one.
-fn deploy(link: Str, removed: [Str], calls: [Int]) -> List<Step> {
-  var steps: List<Step> = [Step { at: calls[0], from: "next", to: any_path(link) }]
+fn deploy(link: Str, removed: [Str], calls: [Int]) -> List<Rename> {
+  var renames: List<Rename> = [Rename { at: calls[0], from: "next", to: any_path(link) }]
   for index, name in removed {
     from = any_path("{link.cut_last('/').0}/{name}")
-    steps.push(Step { at: calls[index + 1], from, to: "removed-{index}" })
+    renames.push(Rename { at: calls[index + 1], from, to: "removed-{index}" })
   }
 
-  steps
+  renames
 }
 
 // Returns the key's value, which is an empty list if it isn't set, or none if the load fails.
@@ -49,10 +49,10 @@ test "a pattern keeps its matches if its folder is switched as it's listed" {
   // This many names are removed in the same call as the switch, and the rest in the next.
   (at, count) = (each(0..12), each(0..=4))
   calls = List.filled_by(5, step => if step <= count { at } else { at + 1 })
-  steps = deploy(link, ["v1/a.conf", "v1/b.conf", "v1/c.conf", "v1"], calls)
+  renames = deploy(link, ["v1/a.conf", "v1/b.conf", "v1/c.conf", "v1"], calls)
   midway = each(none, some(Midway { at, link, target: "config/v1" }))
   var loader = new_loader()
-  if value_during(edit loader, Meddler { steps, midway }, "n") is some(n) {
+  if value_during(edit loader, Meddler { renames, midway }, "n") is some(n) {
     expect n == :list(["a", "b", "c"])
   }
 }
@@ -69,9 +69,9 @@ test "an optional file isn't absent because a link above it is switched as it's 
   }
 
   at = each(0..8)
-  steps = deploy(link, ["v1"], [at, at])
+  renames = deploy(link, ["v1"], [at, at])
   midway = each(none, some(Midway { at, link, target: "{link.cut_last('/').0}/v1" }))
-  if value_during(edit loader, Meddler { steps, midway }, "tls") is some(tls) {
+  if value_during(edit loader, Meddler { renames, midway }, "tls") is some(tls) {
     expect tls == :text("on")
   }
 }
@@ -122,12 +122,13 @@ test "wherever a deploy's steps fall, no kind of include loses a file" (
     loader.allow_outside("/etc/fleet/{name}", grants.readable("/etc/fleet/{name}"))
   }
 
-  expect value_during(edit loader, Meddler { steps: [] }, "n") == :list(["a.inc", "b.inc", "c.inc"])
+  expect value_during(edit loader, Meddler { renames: [] }, "n")
+    == :list(["a.inc", "b.inc", "c.inc"])
 
   at = each(0..60)
   calls = List.filled_by(5, step => at + gaps[..step].sum())
   removed = names.map(name => "v1{layout.inside}/{name}") + ["v1"]
-  steps = deploy(layout.link, removed.map(name => name[..]), calls)
+  renames = deploy(layout.link, removed.map(name => name[..]), calls)
   midway = each(
     none,
     some(
@@ -139,7 +140,7 @@ test "wherever a deploy's steps fall, no kind of include loses a file" (
     ),
   )
 
-  if value_during(edit loader, Meddler { steps, midway }, "n") is some(n) {
+  if value_during(edit loader, Meddler { renames, midway }, "n") is some(n) {
     expect n == :list(["a.inc", "b.inc", "c.inc"])
   }
 }
@@ -153,10 +154,12 @@ test "nor does a pattern lose a file that's renamed into place as its folder is 
 
   make_link("link", "d")
   at = each(0..8)
-  steps: List<Step> = [Step { at, from: "new/{name}", to: any_path("config/{folder}/{name}") }]
+  renames: List<Rename> = [
+    Rename { at, from: "new/{name}", to: any_path("config/{folder}/{name}") },
+  ]
   midway = Midway { at, link: "./config/link", target: "config/d" }
   var loader = new_loader()
-  if value_during(edit loader, Meddler { steps, midway }, "n") is some(n) {
+  if value_during(edit loader, Meddler { renames, midway }, "n") is some(n) {
     expect n == :list(["a", "b"])
   }
 }
@@ -173,7 +176,7 @@ test "a pattern fails if any file is added to its folder as that's listed" {
   // Calls 0 and 1 find top.conf and read it. Call 2 looks at the folder, and call 3 lists it.
   to = any_path("config/{folder}/notes.txt")
   var loader = new_loader()
-  message = with Fs = Meddler { steps: [Step { at: 3, from: "new/notes.txt", to }] } {
+  message = with Fs = Meddler { renames: [Rename { at: 3, from: "new/notes.txt", to }] } {
     "{loader.load("top.conf").keys()}" catch error { "{error}" }
   }
 
