@@ -1,7 +1,6 @@
-import file_details
 import layers { Place }
 import system { FakeDisk }
-import ./helpers { history_of, load, load_error }
+import ./helpers { history_of, load, load_error, make_link }
 
 with layers
 
@@ -30,12 +29,12 @@ test "a link can't lead out of the root" {
   write_private_files()
   path = each("file", "absolute", "folder/key.conf", "parent/private/key.conf", "twice", "dangling")
   layers.fake_folder("config", [("a.conf", "include {path}")])
-  file_details.make_symlink("../private/key.conf", "config/file")
-  file_details.make_symlink("/here/private/key.conf", "config/absolute")
-  file_details.make_symlink("../private", "config/folder")
-  file_details.make_symlink("..", "config/parent")
-  file_details.make_symlink("file", "config/twice")
-  file_details.make_symlink("../private/gone.conf", "config/dangling")
+  make_link("file", "../private/key.conf")
+  make_link("absolute", "/here/private/key.conf")
+  make_link("folder", "../private")
+  make_link("parent", "..")
+  make_link("twice", "file")
+  make_link("dangling", "../private/gone.conf")
 
   expect load_error("a.conf")
     == layers.Error { problem: :link_refused(path), chain: [Place { file: "a.conf", line: 1 }] }
@@ -45,15 +44,15 @@ test "a .. after a link goes back to where the link is, and not above its target
   write_private_files()
   layers.fake_folder("config", [("a.conf", "include link/../key.conf"), ("key.conf", "key = ours")])
   layers.fake_folder("private/inner", [("b.conf", "")])
-  file_details.make_symlink("../private/inner", "config/link")
+  make_link("link", "../private/inner")
   expect load("a.conf").get("key")?.value == :text("ours")
 }
 
 test "links that stay in the root are followed, as in a mounted Kubernetes ConfigMap" {
   layers.fake_folder("config/..v1", [("a.conf", "include b.conf"), ("b.conf", "port = 80")])
-  file_details.make_symlink("..v1", "config/..data")
-  file_details.make_symlink("..data/a.conf", "config/a.conf")
-  file_details.make_symlink("..data/b.conf", "config/b.conf")
+  make_link("..data", "..v1")
+  make_link("a.conf", "..data/a.conf")
+  make_link("b.conf", "..data/b.conf")
   expect history_of(load("a.conf"), "port") == ["a.conf:1 -> b.conf:1"]
 }
 
@@ -66,15 +65,15 @@ test "a linked file includes from the link's folder" {
     ("v2/up.conf", "include ../a.conf"),
   ])
 
-  file_details.make_symlink("rel/v2/app.conf", "config/app.conf")
-  file_details.make_symlink("rel/v2", "config/current")
+  make_link("app.conf", "rel/v2/app.conf")
+  make_link("current", "rel/v2")
   expect load("app.conf").text("db") == "root" and load("current/up.conf").text("a") == "root"
 }
 
 test "a broken link is reported as unreadable" {
   layers.fake_folder("config", [("a.conf", "")])
-  file_details.make_symlink("gone.conf", "config/dangling")
-  file_details.make_symlink("endless", "config/endless")
+  make_link("dangling", "gone.conf")
+  make_link("endless", "endless")
   expect load_error("dangling").problem == :unreadable("dangling", :missing)
   expect load_error("endless").problem == :unreadable("endless", :invalid)
 }

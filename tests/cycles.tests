@@ -2,7 +2,7 @@ import file_details
 import grants
 import io
 import layers { Place }
-import ./helpers { load, load_error, new_loader }
+import ./helpers { load, load_error, make_link, new_loader }
 
 with layers
 
@@ -42,12 +42,12 @@ test "another name for a file doesn't hide its cycle" {
     ("b.conf", "include here/b.conf"),
   ])
   if each(true, false) {
-    file_details.make_symlink("a.conf", "config/alias.conf")
+    make_link("alias.conf", "a.conf")
   } else {
     file_details.make_hard_link("config/a.conf", "config/alias.conf")
   }
 
-  file_details.make_symlink(".", "config/here")
+  make_link("here", ".")
   expect load_error("a.conf").problem == :cycle([Place { file: "a.conf", line: 1 }])
   expect load_error("b.conf").problem == :cycle([Place { file: "b.conf", line: 1 }])
 }

@@ -221,7 +221,7 @@ type Call = Int where 0 <= it <= 8
 // The files that a file includes, and when it's replaced, if ever.
 data File { includes: List<FileIndex>, replaced_at: Call? } where includes.size <= 2
 
-fn outcome(take deploy: Meddler, depth_limit: Size) -> Text {
+fn explanation_during(take deploy: Meddler, depth_limit: Size) -> Text {
   load_during(deploy, depth_limit).explain("seen") catch error { "{error}" }
 }
 
@@ -239,7 +239,7 @@ test "a deploy that changes no line changes no load" (files: [File; 3]) {
   }
 
   depth_limit = each(0..=3)
-  undisturbed = outcome(Meddler { renames: [] }, depth_limit)
+  undisturbed = explanation_during(Meddler { renames: [] }, depth_limit)
   deploy = Meddler { renames, reuses_inodes: each(false, true) }
-  expect outcome(deploy, depth_limit) == undisturbed
+  expect explanation_during(deploy, depth_limit) == undisturbed
 }

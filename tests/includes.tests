@@ -1,5 +1,5 @@
 import layers { Place }
-import ./helpers { history_of, load, load_error, new_loader }
+import ./helpers { history_of, load, load_error, new_loader, write_top }
 
 with layers
 
@@ -113,18 +113,18 @@ test "extending a text is only reported if every file has been read" {
     ),
   )
 
-  layers.fake_folder("config", [("top.conf", "port = 80\nport += [81]\n{word} gone.conf\n")])
+  write_top("port = 80\nport += [81]\n{word} gone.conf\n")
   expect "{load_error("top.conf")}" == message
 }
 
 test "a later line may turn a text into a list, and back" {
   lines = "x = a\nx = [b]\nx += [c]\n"
-  layers.fake_folder("config", [("top.conf", lines)])
+  write_top(lines)
   as_list = load("top.conf")
   items = as_list.get("x")?.items() else panic("x is a list")
   expect as_list.list("x") == ["b", "c"] and items.map(item => item.origin.line) == [2, 3]
 
-  layers.fake_folder("config", [("top.conf", "{lines}x = d\n")])
+  write_top("{lines}x = d\n")
   as_text = load("top.conf")
   expect as_text.text("x") == "d" and as_text.get("x")?.items() is none
   expect history_of(as_text, "x") == ["top.conf:1", "top.conf:2", "top.conf:3", "top.conf:4"]

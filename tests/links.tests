@@ -5,14 +5,10 @@ import file_details
 import grants
 import layers
 import system
-import ./helpers { Word, load, make_link }
+import ./helpers { Word, load, make_link, new_loader, write_tls, write_top }
 import ./meddling { Meddler, Rename }
 
 with layers
-
-fn careful_loader() -> layers.Loader {
-  layers.Loader.new(grants.readable("./config"), refuse_links: true)
-}
 
 // Each of these names may be a link to its namesake on the other disk.
 table Spot  | path: Str {
@@ -58,9 +54,9 @@ fn swap(spot: Spot, at: Int) -> List<Rename> {
   ]
 }
 
-// Returns the key's value, or else the error.
-fn outcome(take renames: List<Rename>) -> Text {
-  var loader = careful_loader()
+// Loads top.conf and refuses links, as these renames are made. Returns the key, or else the error.
+fn key_during(take renames: List<Rename>) -> Text {
+  var loader = new_loader(refuse_links: true)
   with Fs = Meddler { renames } {
     loader.load("top.conf").text("key") catch error { "{error}" }
   }
@@ -69,7 +65,7 @@ fn outcome(take renames: List<Rename>) -> Text {
 test "no include reads or lists the other disk, wherever a link to it is" {
   (word, target, spot) = (each(Word.all), each(Target.all), each(Spot.all))
   write_disks("{word.text} {target.path}", spot)
-  said = outcome(swap(spot, 0))
+  said = key_during(swap(spot, 0))
 
   expect not Fs.read.calls.any(call => call.result is some(:ok(bytes)) and bytes.contains("secret"))
   expect not Fs.list.calls.any(call => call.result is some(:ok(names)) and names.has("payslip"))
@@ -90,7 +86,7 @@ test "nothing from the other disk is used, whenever a link is swapped in or out"
 ) {
   target = each(Target.all)
   write_disks("{word.text} {target.path}", spot)
-  said = outcome(calls.flat_map(at => swap(spot, at)))
+  said = key_during(calls.flat_map(at => swap(spot, at)))
   expect said != "secret" and (target == :their_file or not said.contains("payslip"))
 }
 
@@ -104,7 +100,7 @@ test "nor is it if the link is only there for one call" {
 
   write_disks("include {target.path}", spot)
   at = each(0..=40)
-  said = outcome(swap(spot, at) + swap(spot, at + 1))
+  said = key_during(swap(spot, at) + swap(spot, at + 1))
   expect said != "secret" and not said.contains("payslip")
 }
 
@@ -112,10 +108,10 @@ test "a link that stays in the root is refused too, and only if the program chos
   layers.fake_folder("config", [("top.conf", "include in.conf\n"), ("real.conf", "key = inside\n")])
   make_link("in.conf", "real.conf")
   expect load("top.conf").text("key") == "inside"
-  expect outcome([])
+  expect key_during([])
     == "top.conf:1: in.conf goes through a link, and this program refuses every link"
 
-  var loader = careful_loader()
+  var loader = new_loader(refuse_links: true)
   expect loader.load("in.conf") fails layers.Error {
     problem: :link_forbidden("in.conf"),
     chain: [],
@@ -131,7 +127,7 @@ test "the root itself may be a link, and may be restricted to certain names" {
 
   var loader = if each(true, false) {
     file_details.make_symlink("v1", "config")
-    careful_loader()
+    new_loader(refuse_links: true)
   } else {
     root = grants.readable_files("./v1", ["top.conf", "d/a.conf", "d/gone.conf", "b.conf"], 100)
     layers.Loader.new(root, refuse_links: true)
@@ -141,10 +137,10 @@ test "the root itself may be a link, and may be restricted to certain names" {
 }
 
 test "the marked call can still allow a link" {
-  layers.fake_folder("/etc/fleet", [("tls.conf", "tls = on")])
-  layers.fake_folder("config", [("top.conf", "{each(Word.all).text} {each("tls.conf", "tls*")}")])
+  write_tls()
+  write_top("{each(Word.all).text} {each("tls.conf", "tls*")}")
   make_link("tls.conf", "/etc/fleet/tls.conf")
-  var loader = careful_loader()
+  var loader = new_loader(refuse_links: true)
   loader.allow_outside("tls.conf", grants.readable("/etc/fleet/tls.conf"))
   expect loader.load("top.conf").text("tls") == "on"
 }
@@ -159,7 +155,7 @@ test "where there's no link, refusing links changes no answer" {
   ])
 
   file_details.chmod("config/shut", 0)
-  expect outcome([]) == (load("top.conf").text("key") catch error { "{error}" })
+  expect key_during([]) == (load("top.conf").text("key") catch error { "{error}" })
 }
 
 test "a program that refuses links skips a hard link, but not a link, and no broken one is absent" {
@@ -167,27 +163,28 @@ test "a program that refuses links skips a hard link, but not a link, and no bro
   make_link("link.conf", "a.conf")
   make_link("broken.conf", "gone.conf")
   file_details.make_hard_link("config/a.conf", "config/hard.conf")
-  var loader = careful_loader()
+  var loader = new_loader(refuse_links: true)
 
-  layers.fake_folder("config", [("top.conf", "include a.conf\ninclude_once link.conf\n")])
-  expect outcome([])
+  write_top("include a.conf\ninclude_once link.conf\n")
+  expect key_during([])
     == "top.conf:2: link.conf goes through a link, and this program refuses every link"
 
-  layers.fake_folder("config", [("top.conf", "include a.conf\ninclude_once hard.conf\n")])
+  write_top("include a.conf\ninclude_once hard.conf\n")
   config = loader.load("top.conf")
   expect config.list("n") == ["a"]
   expect config.explain_sources().ends_with("\nskipped hard.conf (included by top.conf:2)")
 
-  layers.fake_folder("config", [("top.conf", "include a.conf\ninclude_if_exists broken.conf\n")])
+  write_top("include a.conf\ninclude_if_exists broken.conf\n")
   expect loader.load("top.conf") fails layers.Error { problem: :link_forbidden("broken.conf"), .. }
 }
 
 test "a newline in a refused link's name is shown as an escape, and is exact in the problem" {
   layers.fake_folder("config", [("top.conf", `include "x\ny"` + "\n"), ("a.conf", "n += [a]\n")])
   make_link("x\ny", "a.conf")
-  expect outcome([]) == `top.conf:1: x\ny goes through a link, and this program refuses every link`
+  expect key_during([])
+    == `top.conf:1: x\ny goes through a link, and this program refuses every link`
 
-  var loader = careful_loader()
+  var loader = new_loader(refuse_links: true)
   expect loader.load("top.conf") fails layers.Error { problem: :link_forbidden("x\ny"), .. }
 }
 
@@ -206,7 +203,7 @@ test "a file that's added beside one that's being read only stops a program that
   )
 
   renames: List<Rename> = [Rename { at, from: "new/notes.txt", to: "config/conf.d/notes.txt" }]
-  var loader = layers.Loader.new(grants.readable("./config"), refuse_links)
+  var loader = new_loader(refuse_links)
   said = with Fs = Meddler { renames } {
     loader.load("top.conf").list("n").join(" ") catch error { "{error}" }
   }

@@ -3,7 +3,7 @@
 import file_details
 import grants
 import layers
-import ./helpers { new_loader }
+import ./helpers { make_link, new_loader }
 
 with layers
 
@@ -143,11 +143,11 @@ fn write(folder: Folder) {
   }
 
   file_details.make_hard_link("config/top.conf", "config/hard.conf")
-  file_details.make_symlink("base.conf", "config/link.conf")
-  file_details.make_symlink("env", "config/mirror")
-  file_details.make_symlink("../private.conf", "config/out.conf")
-  file_details.make_symlink("prod.conf", "config/env/twin.conf")
-  file_details.make_symlink("gone.conf", "config/void.conf")
+  make_link("link.conf", "base.conf")
+  make_link("mirror", "env")
+  make_link("out.conf", "../private.conf")
+  make_link("env/twin.conf", "prod.conf")
+  make_link("void.conf", "gone.conf")
 }
 
 // What a load comes to: all that's known of each key and all that was picked up, in order, or else

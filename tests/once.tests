@@ -1,20 +1,14 @@
 import file_details
-import grants
 import layers
-import ./helpers { history_of, load, load_error, make_link, new_loader }
+import ./helpers {
+  error_of, history_of, load, load_error, loader_with_tls, make_link, new_loader, write_tls,
+  write_top,
+}
 
 with layers
 
-fn write_top(lines: Str) {
-  layers.fake_folder("config", [("top.conf", lines), ("a.conf", "n += [a]\n")])
-}
-
-// Returns the error of loading top.conf, as text.
-fn refusal(depth_limit: Size = 16, size_limit: Size = layers.default_size_limit) -> Text {
-  var loader = new_loader()
-  _ = loader.load("top.conf", depth_limit, size_limit) catch error { return "{error}" }
-  panic("it was loaded")
-}
+// a.conf adds an item to n each time that it's read.
+fn write_a() { layers.fake_folder("config", [("a.conf", "n += [a]\n")]) }
 
 fn names_of(config: layers.Config, kind: layers.SourceKind) -> List<Text> {
   config.sources.filter(source => source.kind == kind).map(source => source.name)
@@ -46,6 +40,7 @@ test "two roles share a common file, and each load starts afresh" {
 }
 
 test "a file that any kind of include has read is skipped" {
+  write_a()
   write_top(
     "{each("include", "include_if_exists", "include_once")} a.conf\ninclude_once ./a.conf\n"
   )
@@ -56,11 +51,13 @@ test "a file that any kind of include has read is skipped" {
 
 test "the other includes still read their file every time" {
   word = each("include", "include_if_exists")
+  write_a()
   write_top("include_once {each("a.conf", "a*")}\n{word} {each("a.conf", "a*")}\n")
   expect load("top.conf").list("n") == ["a", "a"]
 }
 
 test "a link or a hard link is the same file, and a copy isn't" {
+  write_a()
   write_top(["a", "link", "hard", "copy"].map(name => "include_once {name}.conf\n").join(""))
   make_link("link.conf", "a.conf")
   file_details.make_hard_link("config/a.conf", "config/hard.conf")
@@ -96,19 +93,22 @@ test "each match is judged when its turn comes" {
 }
 
 test "a skipped file adds nothing to the size" {
+  write_a()
   write_top("include_once a.conf\n".repeat(2))
   var loader = new_loader()
   expect loader.load("top.conf", size_limit: 49).list("n") == ["a"]
-  expect refusal(size_limit: 48)
+  expect "{error_of(() => loader.load("top.conf", size_limit: 48))}"
     == "top.conf:1: reading a.conf would pass the size limit of 48 bytes"
 }
 
 test "a listing counts even if all its matches are skipped" {
   // The top file has 32 bytes, a.conf has 9, and each listing has 16.
+  write_a()
   write_top("include_once a*\n".repeat(2))
   var loader = new_loader()
   expect loader.load("top.conf", size_limit: 73).list("n") == ["a"]
-  expect refusal(size_limit: 72) == "top.conf:2: reading . would pass the size limit of 72 bytes"
+  expect "{error_of(() => loader.load("top.conf", size_limit: 72))}"
+    == "top.conf:2: reading . would pass the size limit of 72 bytes"
 }
 
 test "a skipped file is never too deep" {
@@ -121,8 +121,8 @@ test "a skipped file is never too deep" {
   var loader = new_loader()
   expect names_of(loader.load("top.conf", depth_limit: 1), :skipped) == ["a.conf"]
 
-  layers.fake_folder("config", [("top.conf", "include b.conf\n")])
-  expect refusal(depth_limit: 1)
+  write_top("include b.conf\n")
+  expect "{error_of(() => loader.load("top.conf", depth_limit: 1))}"
     == "top.conf:1 -> b.conf:1: including a.conf would pass the depth limit of 1"
 }
 
@@ -136,12 +136,14 @@ test "a bad name or line fails as it does for include" {
     ("include_once */a", "a * can only be in the last part of a path"),
   )
 
+  write_a()
   write_top("{line}\n")
-  expect refusal() == "top.conf:1: {message}"
+  expect "{load_error("top.conf")}" == "top.conf:1: {message}"
 }
 
 test "a name outside the root is refused, even if it leads to a file that has been read" {
   path = each("../config/a.conf", "out.conf")
+  write_a()
   write_top("include a.conf\ninclude_once {path}\n")
   make_link("out.conf", "../config/a.conf")
   expect load_error("top.conf").problem
@@ -150,9 +152,8 @@ test "a name outside the root is refused, even if it leads to a file that has be
 
 test "a file that the marked call allowed is read once" {
   write_top("include_once /etc/fleet/tls.conf\n".repeat(2))
-  layers.fake_folder("/etc/fleet", [("tls.conf", "tls = on\n")])
-  var loader = new_loader()
-  loader.allow_outside("/etc/fleet/tls.conf", grants.readable("/etc/fleet/tls.conf"))
+  write_tls()
+  var loader = loader_with_tls()
   expect loader.load("top.conf").explain_sources() == """
     read top.conf
     read /etc/fleet/tls.conf (included by top.conf:1)
@@ -167,7 +168,8 @@ test "a file that's still being read is a cycle, and not a skip" {
   ])
 
   make_link("link.conf", "top.conf")
-  expect refusal() == "top.conf:1 -> b.conf:1: include cycle: top.conf:1 -> b.conf:1 -> top.conf"
+  expect "{load_error("top.conf")}"
+    == "top.conf:1 -> b.conf:1: include cycle: top.conf:1 -> b.conf:1 -> top.conf"
 }
 
 test "files that each ask for the next three times are each read once" {

@@ -2,12 +2,15 @@ import file_details
 import grants
 import io
 import layers { Place }
-import ./helpers { history_of, load, load_error, make_link, new_loader }
+import ./helpers {
+  history_of, load, load_error, loader_with_tls, make_link, new_loader, write_tls, write_top,
+}
 
 with layers
 
-fn write_top(path: Str = "hosts/web1.conf") {
-  layers.fake_folder("config", [("top.conf", "port = 80\ninclude_if_exists {path}\n")])
+// Writes a top file that sets a port, and then has an optional include of `path`.
+fn include_optionally(path: Str = "hosts/web1.conf") {
+  write_top("port = 80\ninclude_if_exists {path}\n")
 }
 
 fn at_the_include(take problem: layers.Problem) -> layers.Error {
@@ -15,7 +18,7 @@ fn at_the_include(take problem: layers.Problem) -> layers.Error {
 }
 
 test "an optional include does nothing if the file or its folder is absent" {
-  write_top(each("hosts/web1.conf", "hosts/eu/west/web1.conf", "web1.conf"))
+  include_optionally(each("hosts/web1.conf", "hosts/eu/west/web1.conf", "web1.conf"))
   if each(true, false) {
     layers.fake_folder("config", [("hosts/web2.conf", "port = 8082\n")])
   }
@@ -25,7 +28,7 @@ test "an optional include does nothing if the file or its folder is absent" {
 }
 
 test "a file that's there is included as any other is" {
-  write_top()
+  include_optionally()
   layers.fake_folder("config", [("hosts/web1.conf", "port = 8081\n")])
   config = load("top.conf")
   expect config.int("port") == 8081
@@ -41,24 +44,24 @@ test "a file that's there is included as any other is" {
 }
 
 test "a fault inside an optional file is an error" {
-  write_top()
+  include_optionally()
   layers.fake_folder("config", [("hosts/web1.conf", "include gone.conf\n")])
   expect "{load_error("top.conf")}"
     == "top.conf:2 -> hosts/web1.conf:1: can't read hosts/gone.conf: no such file or folder"
 }
 
 test "a folder isn't absent, and nor is a file that may not be read" {
-  write_top()
+  include_optionally()
   layers.fake_folder("config", [("hosts/web1.conf/a.conf", "")])
   expect load_error("top.conf") == at_the_include(:unreadable("hosts/web1.conf", :is_folder))
 
-  write_top("hosts/web1.conf/a.conf")
+  include_optionally("hosts/web1.conf/a.conf")
   Fs.denied = ["config/hosts/web1.conf/a.conf"]
   expect load_error("top.conf") == at_the_include(:unreadable("hosts/web1.conf/a.conf", :denied))
 }
 
 test "a file in the place of a folder is an error" {
-  write_top()
+  include_optionally()
   layers.fake_folder("config", [("hosts", "")])
   expect load_error("top.conf") == at_the_include(:unreadable("hosts/web1.conf", :not_folder))
 }
@@ -71,16 +74,16 @@ test "a broken link anywhere on the way is an error" {
     ("hosts/eu/west/web1.conf", "hosts/eu"),
   )
 
-  write_top(path)
+  include_optionally(path)
   if link != "hosts" { io.make_folders("config/hosts") }
   make_link(link, "gone")
   expect load_error("top.conf") == at_the_include(:unreadable(path, :missing))
 }
 
 test "a file may be absent from a folder that a sound link leads to" {
-  write_top(each("hosts/web1.conf", "hosts/eu/web1.conf"))
+  include_optionally(each("hosts/web1.conf", "hosts/eu/web1.conf"))
   layers.fake_folder("config", [("v2/web2.conf", "")])
-  file_details.make_symlink("v2", "config/hosts")
+  make_link("hosts", "v2")
   expect load("top.conf").int("port") == 80
 
   // Nobody has to be able to list that folder.
@@ -90,19 +93,19 @@ test "a file may be absent from a folder that a sound link leads to" {
 
 test "a name outside the root is an error, whether or not it exists" {
   if each(true, false) { layers.fake_folder("private", [("a.conf", "")]) }
-  write_top("../private/a.conf")
+  include_optionally("../private/a.conf")
   expect load_error("top.conf") == at_the_include(:outside_root("../private/a.conf"))
 
-  file_details.make_symlink("../private", "config/folder")
-  file_details.make_symlink("../private/a.conf", "config/file")
+  make_link("folder", "../private")
+  make_link("file", "../private/a.conf")
   path = each("file", "folder/a.conf", "folder/gone.conf")
-  write_top(path)
+  include_optionally(path)
   expect load_error("top.conf") == at_the_include(:link_refused(path))
 }
 
 test "a lookup that fails isn't taken for absence" {
-  write_top()
-  file_details.make_symlink("gone", "config/hosts")
+  include_optionally()
+  make_link("hosts", "gone")
   for call in 0..12 {
     Fs.failing_calls = [call]
     expect load("top.conf") fails layers.Error { problem: :unreadable(_, _), .. }
@@ -112,25 +115,19 @@ test "a lookup that fails isn't taken for absence" {
 test "a file that a restricted root allows may be absent, and any other is refused" {
   var loader =
     layers.Loader.new(grants.readable_files("./config", ["top.conf", "hosts/web1.conf"], 100))
-  write_top()
+  include_optionally()
   expect loader.load("top.conf").int("port") == 80
 
-  write_top("hosts/web2.conf")
+  include_optionally("hosts/web2.conf")
   expect loader.load("top.conf") fails at_the_include(:unreadable("hosts/web2.conf", :denied))
-}
-
-fn loader_with_tls(path: Str) -> layers.Loader {
-  write_top(path)
-  layers.fake_folder("/etc/fleet", [("tls.conf", "tls = on\n")])
-  var loader = new_loader()
-  loader.allow_outside(path, grants.readable("/etc/fleet/tls.conf"))
-  loader
 }
 
 test "a file that the marked call allowed may be absent, but not a broken link" {
   path = each("/etc/fleet/tls.conf", "tls.conf", "sys/tls.conf")
+  include_optionally(path)
+  write_tls()
   var loader = loader_with_tls(path)
-  file_details.make_symlink("/etc/fleet", "config/sys")
+  make_link("sys", "/etc/fleet")
   expect loader.load("top.conf").text("tls") == "on"
 
   io.remove("/etc/fleet/tls.conf")
@@ -141,8 +138,10 @@ test "a file that the marked call allowed may be absent, but not a broken link" 
 }
 
 test "a link in the root to such a file is broken once the file has gone" {
+  include_optionally("tls.conf")
+  write_tls()
   var loader = loader_with_tls("tls.conf")
-  file_details.make_symlink("/etc/fleet/tls.conf", "config/tls.conf")
+  make_link("tls.conf", "/etc/fleet/tls.conf")
   expect loader.load("top.conf").text("tls") == "on"
 
   io.remove("/etc/fleet/tls.conf")

@@ -1,15 +1,9 @@
 import file_details
 import grants
 import layers
-import ./helpers { history_of, new_loader }
+import ./helpers { history_of, loader_with_tls, make_link, new_loader }
 
 with layers
-
-fn loader_with_tls(path: Str = "/etc/fleet/tls.conf") -> layers.Loader {
-  var loader = new_loader()
-  loader.allow_outside(path, grants.readable("/etc/fleet/tls.conf"))
-  loader
-}
 
 test "the marked call lets an include read that file, however the path is spelled" {
   (allowed, written, name) = each(
@@ -21,7 +15,7 @@ test "the marked call lets an include read that file, however the path is spelle
 
   layers.fake_folder("/etc/fleet", [("tls.conf", "\ntls = on")])
   layers.fake_folder("config", [("env/a.conf", "tls = off\ninclude {written}")])
-  file_details.make_symlink("/etc/fleet/tls.conf", "config/env/link.conf")
+  make_link("env/link.conf", "/etc/fleet/tls.conf")
 
   var loader = loader_with_tls(allowed), other = new_loader()
   config = loader.load("env/a.conf")

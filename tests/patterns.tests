@@ -2,11 +2,12 @@ import grants
 import io
 import layers { Place }
 import system
-import ./helpers { history_of, load, load_error, make_link, new_loader }
+import ./helpers {
+  error_of, history_of, load, load_error, loader_with_tls, make_link, new_loader, write_tls,
+  write_top,
+}
 
 with layers
-
-fn write_top(line: Str) { layers.fake_folder("config", [("top.conf", "{line}\n")]) }
 
 // Each of these files adds its own name to the list `seen`.
 fn write_fragments(folder: Str, names: [Str]) {
@@ -16,13 +17,13 @@ fn write_fragments(folder: Str, names: [Str]) {
 }
 
 // Loads a top file with this line, and returns the fragments that were seen, or else the error.
-fn outcome(line: Str) -> Text {
-  write_top("seen = []\n{line}")
+fn seen_after(line: Str) -> Text {
+  write_top("seen = []\n{line}\n")
   load("top.conf").list("seen").join(" ") catch error { "{error}" }
 }
 
 test "matches are included in byte order, each one level below the pattern's file" {
-  write_top("port = 80\ninclude conf.d/*.conf\nadmins += [top]")
+  write_top("port = 80\ninclude conf.d/*.conf\nadmins += [top]\n")
   layers.fake_folder("config/conf.d", [
     ("a.conf", "admins += [a]\n"),
     ("9-web.conf", "port = 9\n"),
@@ -39,8 +40,8 @@ test "matches are included in byte order, each one level below the pattern's fil
   expect history_of(config, "port")
     == ["top.conf:1", "top.conf:2 -> conf.d/10-db.conf:1", "top.conf:2 -> conf.d/9-web.conf:1"]
 
-  message = "{loader.load("top.conf", depth_limit: 0).keys()}" catch error { "{error}" }
-  expect message == "top.conf:2: including conf.d/10-db.conf would pass the depth limit of 0"
+  error = error_of(() => loader.load("top.conf", depth_limit: 0))
+  expect "{error}" == "top.conf:2: including conf.d/10-db.conf would pass the depth limit of 0"
 }
 
 test "only a star is special, and having no match is fine" {
@@ -54,7 +55,7 @@ test "only a star is special, and having no match is fine" {
   )
 
   write_fragments("d", [".a", "a", "a?", "aa", "ab", "aba"])
-  expect outcome("{each("include", "include_if_exists")} {pattern}") == seen
+  expect seen_after("{each("include", "include_if_exists")} {pattern}") == seen
 }
 
 test "a star in the top file's name, a folder's or a match's is an ordinary character" {
@@ -64,9 +65,9 @@ test "a star in the top file's name, a folder's or a match's is an ordinary char
 }
 
 test "a pattern's folder has to be there, unless it's optional" {
-  write_top("include gone/*.conf")
+  write_top("include gone/*.conf\n")
   expect "{load_error("top.conf")}" == "top.conf:1: can't read gone: no such file or folder"
-  expect outcome("include_if_exists {each("gone", "gone/deeper")}/*.conf") == ""
+  expect seen_after("include_if_exists {each("gone", "gone/deeper")}/*.conf") == ""
 }
 
 test "a folder that can't be listed is an error, even if it's optional" {
@@ -80,32 +81,32 @@ test "a folder that can't be listed is an error, even if it's optional" {
     ("broken/d", :unreadable("broken/d", :missing)),
   )
 
-  expect outcome("{each("include", "include_if_exists")} {folder}/*") == "top.conf:2: {problem}"
+  expect seen_after("{each("include", "include_if_exists")} {folder}/*") == "top.conf:2: {problem}"
 }
 
 test "so is a match that's a folder or a broken link" {
   word = each("include", "include_if_exists")
   write_fragments("d", ["a", "b1/inner"])
   make_link("d/b2", "gone")
-  expect outcome("{word} d/*1") == "top.conf:2: {layers.Problem.unreadable("d/b1", :is_folder)}"
-  expect outcome("{word} d/*2") == "top.conf:2: can't read d/b2: no such file or folder"
+  expect seen_after("{word} d/*1") == "top.conf:2: {layers.Problem.unreadable("d/b1", :is_folder)}"
+  expect seen_after("{word} d/*2") == "top.conf:2: can't read d/b2: no such file or folder"
 }
 
 test "so is a match that's removed once it has been listed" {
   write_fragments("d", ["a"])
   Fs.list.answer_next(:ok(["a", "b"]))
-  expect outcome("{each("include", "include_if_exists")} d/*")
+  expect seen_after("{each("include", "include_if_exists")} d/*")
     == "top.conf:2: can't read d/b: no such file or folder"
 }
 
 test "a match's own patterns come before the next match" {
   layers.fake_folder("config/d", [("a", "include ../e/*\ninclude ../e/y*"), ("b", "seen += [b]")])
   write_fragments("e", ["x", "y"])
-  expect outcome("include d/*\ninclude e/x*") == "x y y b x"
+  expect seen_after("include d/*\ninclude e/x*") == "x y y b x"
 }
 
 test "a pattern that matches its own file is a cycle" {
-  write_top("include d/*.conf")
+  write_top("include d/*.conf\n")
   layers.fake_folder("config/d", [
     ("a.conf", "n = 1\n"),
     ("b.conf", "{each("include", "include_if_exists")} *.conf\n"),
@@ -116,18 +117,18 @@ test "a pattern that matches its own file is a cycle" {
 }
 
 test "every name in a listing counts toward the size limit, before any match is read" {
-  write_top("include d/*.conf")
+  write_top("include d/*.conf\n")
   layers.fake_folder("config/d", [("a.conf", "n += [x]\n"), ("README", "#".repeat(100))])
   var loader = new_loader()
   expect loader.load("top.conf", size_limit: 40).list("n") == ["x"]
 
   (limit, name) = each((39, "d/a.conf"), (31, "d/a.conf"), (30, "d"))
-  message = "{loader.load("top.conf", size_limit: limit).keys()}" catch error { "{error}" }
-  expect message == "top.conf:1: reading {name} would pass the size limit of {limit} bytes"
+  error = error_of(() => loader.load("top.conf", size_limit: limit))
+  expect "{error}" == "top.conf:1: reading {name} would pass the size limit of {limit} bytes"
 }
 
 test "a folder counts each time that it's listed, even with no match" {
-  write_top("include d/x*\ninclude d/x*")
+  write_top("include d/x*\ninclude d/x*\n")
   write_fragments("d", [".é"])
   var loader = new_loader()
   expect loader.load("top.conf", size_limit: 34).keys().is_empty()
@@ -138,7 +139,7 @@ test "a folder counts each time that it's listed, even with no match" {
 }
 
 test "a name that isn't UTF-8 is ordered and counted by its bytes" {
-  write_top("include d/*")
+  write_top("include d/*\n")
   io.make_folders("config/d")
   files: List<(List<u8>, Text)> = [([0xff], "c"), ([0xc3, 0xa9], "b"), ([0x80], "a")]
   for (name, item) in files {
@@ -155,7 +156,7 @@ test "a name that isn't UTF-8 is ordered and counted by its bytes" {
 }
 
 test "no folder outside the root is listed, even if the marked call allowed it or its files" {
-  layers.fake_folder("/etc/fleet", [("tls.conf", "tls = on\n")])
+  write_tls()
   (folder, problem) = each(
     ("/etc/fleet", layers.Problem.outside_root("/etc/fleet")),
     ("../gone", :outside_root("../gone")),
@@ -163,10 +164,9 @@ test "no folder outside the root is listed, even if the marked call allowed it o
     ("sys/gone", :link_refused("sys/gone")),
   )
 
-  write_top("{each("include", "include_if_exists")} {folder}/*.conf")
+  write_top("{each("include", "include_if_exists")} {folder}/*.conf\n")
   make_link("sys", "/etc/fleet")
-  var loader = new_loader()
-  loader.allow_outside("{folder}/tls.conf", grants.readable("/etc/fleet/tls.conf"))
+  var loader = loader_with_tls("{folder}/tls.conf")
   loader.allow_outside(folder, grants.readable("/etc/fleet"))
   expect loader.load("top.conf") fails layers.Error {
     problem,
@@ -177,12 +177,11 @@ test "no folder outside the root is listed, even if the marked call allowed it o
 }
 
 test "a match that's a link out of the root needs the marked call for its own name" {
-  layers.fake_folder("/etc/fleet", [("tls.conf", "tls = on\n")])
-  write_top("include conf.d/*.conf")
+  write_tls()
+  write_top("include conf.d/*.conf\n")
   io.make_folders("config/conf.d")
   make_link("conf.d/tls.conf", "/etc/fleet/tls.conf")
-  var loader = new_loader()
-  loader.allow_outside("/etc/fleet/tls.conf", grants.readable("/etc/fleet/tls.conf"))
+  var loader = loader_with_tls()
   expect loader.load("top.conf") fails layers.Error {
     problem: :link_refused("conf.d/tls.conf"),
     ..,
@@ -195,19 +194,18 @@ test "a match that's a link out of the root needs the marked call for its own na
 test "a restricted root only lists its own folder, and only the names that it allows" {
   write_fragments(".", ["a1", "a2", "d/a"])
   var loader = layers.Loader.new(grants.readable_files("./config", ["top.conf", "a2", "d/a"], 100))
-  write_top("include a*")
+  write_top("include a*\n")
   expect loader.load("top.conf").list("seen") == ["a2"]
 
-  write_top("include_if_exists d/*")
+  write_top("include_if_exists d/*\n")
   expect loader.load("top.conf") fails layers.Error { problem: :unreadable("d", :denied), .. }
 }
 
 test "a name that the marked call allowed is no match unless the folder has it" {
-  layers.fake_folder("/etc/fleet", [("tls.conf", "tls = on\n")])
-  write_top("include d/*.conf\ninclude d/tls.conf")
+  write_tls()
+  write_top("include d/*.conf\ninclude d/tls.conf\n")
   io.make_folders("config/d")
-  var loader = new_loader()
-  loader.allow_outside("d/tls.conf", grants.readable("/etc/fleet/tls.conf"))
+  var loader = loader_with_tls("d/tls.conf")
   config = loader.load("top.conf")
   expect config.text("tls") == "on"
   expect config.explain_sources() == """

@@ -1,6 +1,6 @@
 // Quotes in the middle of a text mustn't let it load cut short.
 import layers { Place }
-import ./helpers { load, load_error }
+import ./helpers { load, load_error, write_top }
 
 with layers
 
@@ -15,7 +15,7 @@ test "a text that would end between quotes is malformed, and the error holds no 
     `include_if_exists a"b #c".conf`,
   )
 
-  layers.fake_folder("config", [("top.conf", "{line}\n")])
+  write_top("{line}\n")
   expect load("top.conf") fails layers.Error {
     problem: :malformed(advice),
     chain: [Place { file: "top.conf", line: 1 }],
@@ -34,7 +34,7 @@ test "any other quote is an ordinary character" {
     ("['a,b']", :list(["'a", "b'"])),
   )
 
-  layers.fake_folder("config", [("top.conf", "x = {written}\n")])
+  write_top("x = {written}\n")
   expect load("top.conf").get("x")?.value == value
 }
 
@@ -49,9 +49,9 @@ test "a ' is an ordinary character in a path too" {
 }
 
 test "in an unquoted text, a quote counts even after a backslash" {
-  layers.fake_folder("config", [("top.conf", `x = a\" # b"` + "\n")])
+  write_top(`x = a\" # b"` + "\n")
   expect load_error("top.conf").problem == :malformed(advice)
 
-  layers.fake_folder("config", [("top.conf", `x = a\"b\" # c"` + "\n")])
+  write_top(`x = a\"b\" # c"` + "\n")
   expect load("top.conf").text("x") == `a\"b\"`
 }

@@ -1,6 +1,5 @@
-import file_details
 import layers
-import ./helpers { history_of, load, load_error, new_loader }
+import ./helpers { history_of, load, load_error, make_link, new_loader }
 
 with layers
 
@@ -36,7 +35,7 @@ test "a file that can't be read is reported with the reason" {
 test "the top file has to be in the root" {
   layers.fake_folder("config", [("a.conf", "")])
   layers.fake_folder("private", [("key.conf", "key = secret")])
-  file_details.make_symlink("../private/key.conf", "config/key.conf")
+  make_link("key.conf", "../private/key.conf")
 
   expect load_error("../private/key.conf").problem == :outside_root("../private/key.conf")
   expect load_error("key.conf").problem == :link_refused("key.conf")

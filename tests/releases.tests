@@ -4,7 +4,7 @@ import file_details
 import grants
 import layers
 import system { any_path }
-import ./helpers { Word, load, make_link, new_loader }
+import ./helpers { Word, load, load_error, make_link, new_loader, write_top }
 import ./meddling { Meddler, Midway, Rename }
 
 with layers
@@ -38,7 +38,7 @@ fn value_during(edit loader: layers.Loader, take meddler: Meddler, key: Str) -> 
 }
 
 test "a pattern keeps its matches if its folder is switched as it's listed" {
-  layers.fake_folder("config", [("top.conf", "{each(Word.all).text} conf.d/*.conf\n")])
+  write_top("{each(Word.all).text} conf.d/*.conf\n")
   link = "./config/conf.d"
   write_releases(link, [
     ("a.conf", "n += [a]\n"),
@@ -64,7 +64,7 @@ test "an optional file isn't absent because a link above it is switched as it's 
   link = each("./config", "/etc/fleet")
   write_releases(link, [("top.conf", optional_top), ("hosts/web1.conf", "tls = on\n")])
   if link == "/etc/fleet" {
-    layers.fake_folder("config", [("top.conf", optional_top)])
+    write_top(optional_top)
     loader.allow_outside("hosts/web1.conf", grants.readable("/etc/fleet/hosts/web1.conf"))
   }
 
@@ -113,11 +113,11 @@ test "wherever a deploy's steps fall, no kind of include loses a file" (
     }
   }
 
-  if layout.link != "./config" { layers.fake_folder("config", [("top.conf", top)]) }
+  if layout.link != "./config" { write_top(top) }
   if layout == :volume { make_link("d", "..data/d") }
 
   is_careful = refuse_links and not layout.link.starts_with("./config/")
-  var loader = layers.Loader.new(grants.readable("./config"), refuse_links: is_careful)
+  var loader = new_loader(refuse_links: is_careful)
   for name in names {
     loader.allow_outside("/etc/fleet/{name}", grants.readable("/etc/fleet/{name}"))
   }
@@ -147,7 +147,7 @@ test "wherever a deploy's steps fall, no kind of include loses a file" (
 
 test "nor does a pattern lose a file that's renamed into place as its folder is listed" {
   (folder, name) = (each("d", "link", "."), each("a.inc", "b.inc"))
-  layers.fake_folder("config", [("top.conf", "{each(Word.all).text} {folder}/*.inc")])
+  write_top("{each(Word.all).text} {folder}/*.inc")
   for place in ["config", "config/d", "new"] {
     layers.fake_folder(place, [("a.inc", "n += [a]"), ("b.inc", "n += [b]")])
   }
@@ -175,10 +175,8 @@ test "a pattern fails if any file is added to its folder as that's listed" {
 
   // Calls 0 and 1 find top.conf and read it. Call 2 looks at the folder, and call 3 lists it.
   to = any_path("config/{folder}/notes.txt")
-  var loader = new_loader()
-  message = with Fs = Meddler { renames: [Rename { at: 3, from: "new/notes.txt", to }] } {
-    "{loader.load("top.conf").keys()}" catch error { "{error}" }
+  with Fs = Meddler { renames: [Rename { at: 3, from: "new/notes.txt", to }] } {
+    expect "{load_error("top.conf")}"
+      == "top.conf:1: can't be sure of {shown}, since files changed during the load"
   }
-
-  expect message == "top.conf:1: can't be sure of {shown}, since files changed during the load"
 }

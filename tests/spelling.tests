@@ -1,9 +1,8 @@
 // Stet spells the bytes of a name that aren't UTF-8 with the characters U+10FE80 to U+10FEFF, which
 // a name may also really have.
-import grants
 import layers
 import system
-import ./helpers { Word, load, new_loader }
+import ./helpers { Word, load, loader_with_tls, write_tls }
 
 with layers
 
@@ -48,7 +47,7 @@ test "the top file is named as an argument or a listing would name it" {
 }
 
 test "the marked call may spell a name as its include does, or as a listing does" {
-  layers.fake_folder("/etc/fleet", [("tls.conf", "tls = on")])
+  write_tls()
   write(concat(["b", [0xff]]), "tls = off")
   write("c{odd}", "tls = off")
   (path, allowed) = each<(Text, Text)>(
@@ -59,7 +58,6 @@ test "the marked call may spell a name as its include does, or as a listing does
   )
 
   write("top.conf", "include_if_exists {path}")
-  var loader = new_loader()
-  loader.allow_outside(allowed, grants.readable("/etc/fleet/tls.conf"))
+  var loader = loader_with_tls(allowed)
   expect loader.load("top.conf").text("tls") == "on"
 }

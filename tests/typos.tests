@@ -1,12 +1,12 @@
 // A list line with its sign in the wrong place mustn't load as something else.
 import layers { Place }
-import ./helpers { load, load_error }
+import ./helpers { load, load_error, write_top }
 
 with layers
 
 test "a mistyped list line is malformed" {
   line = each("admins-= [bo]", "admins- = x", "admins =+ [cy]", "admins =- [bo]", "admins = +[cy]")
-  layers.fake_folder("config", [("top.conf", "admins = [ann, bo]\n{line}\n")])
+  write_top("admins = [ann, bo]\n{line}\n")
   error = load_error("top.conf")
   expect error.problem is :malformed(_) and error.chain == [Place { file: "top.conf", line: 2 }]
 }
@@ -20,7 +20,7 @@ test "a sign is fine in a number, inside a key, in quotes and in a list" {
     ("flags = [-v, +x]", "flags", :list(["-v", "+x"])),
   )
 
-  layers.fake_folder("config", [("top.conf", "{line}\n")])
+  write_top("{line}\n")
   expect load("top.conf").get(key)?.value == value
 }
 
@@ -29,7 +29,7 @@ test "however a sign and an = are arranged, a list line adds to its list or is r
   (first, second) = each(("+", "="), ("-", "="), ("=", "+"), ("=", "-"))
   gaps = List.filled_by(3, _ => each("", " ", "\t", " \t "))
   line = "admins{gaps[0]}{first}{gaps[1]}{second}{gaps[2]}[cy]"
-  layers.fake_folder("config", [("top.conf", "admins = [ann, bo]\n{line}\n")])
+  write_top("admins = [ann, bo]\n{line}\n")
 
   if line.contains("+=") {
     config = load("top.conf")

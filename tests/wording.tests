@@ -1,12 +1,11 @@
 // Errors, origins and explanations end up in logs, where a file's name mustn't start a new line.
-import file_details
 import layers
-import ./helpers { load, load_error, new_loader }
+import ./helpers { load, load_error, make_link, new_loader, write_top }
 
 with layers
 
 test "a newline in an include's path is shown as an escape, and is exact in the problem" {
-  layers.fake_folder("config", [("top.conf", `include "x\nbase.conf:1: all is well"` + "\n")])
+  write_top(`include "x\nbase.conf:1: all is well"` + "\n")
   error = load_error("top.conf")
   expect "{error}" == `top.conf:1: can't read x\nbase.conf:1: all is well: no such file or folder`
   expect error.problem == :unreadable("x\nbase.conf:1: all is well", :missing)
@@ -34,10 +33,7 @@ fn words_about(folder: Str) -> List<Text> {
     ("clash", "include base\nport += [81]"),
   ])
 
-  file_details.make_symlink(
-    "/etc",
-    Path.inside("config", "{folder}/link") else panic("it's a name"),
-  )
+  make_link("{folder}/link", "/etc")
   var loader = new_loader()
   var errors = ["gone", "link", "loop", "bad", "clash"].map(file => load_error("{folder}/{file}"))
   errors.push(load_error("../{folder}"))
