@@ -96,7 +96,7 @@ fn is_attacked_at(turn: Int) -> Bool {
   }
 }
 
-test "nor can one that's swapped in for a pattern's folder or a match" {
+test "a link that's swapped in for a pattern's folder or a match can't lead out of the root" {
   var turn = 0
   while is_listing_attacked_at(turn) { turn += 1 }
   expect turn >= 42  // There are seven lookups, and six ways to swap a name at each.

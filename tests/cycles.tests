@@ -22,7 +22,7 @@ fn write_loop_below_top() {
   ])
 }
 
-test "the error has the full loop, and the chain has the way into it too" {
+test "a cycle's error has the full loop, and its chain has the way into the loop too" {
   write_loop_below_top()
   error = load_error("top.conf")
   expect "{error.problem}" == "include cycle: a.conf:2 -> b.conf:3 -> c.conf:1 -> a.conf"
@@ -52,7 +52,7 @@ test "another name for a file doesn't hide its cycle" {
   expect load_error("b.conf").problem == :cycle([Place { file: "b.conf", line: 1 }])
 }
 
-test "on a disk that ignores case, so does a cycle" {
+test "on a disk that ignores case, a name in another case closes a cycle" {
   Fs.ignores_case = true
   layers.fake_folder("config", [("a.conf", "include A.CONF")])
   expect load_error("a.conf").problem == :cycle([Place { file: "a.conf", line: 1 }])
@@ -91,7 +91,7 @@ test "a root that's restricted to certain names still loads them" {
   expect loader.load("a.conf").keys() == ["port"]
 }
 
-test "the message has every include of a long loop" {
+test "a cycle's message has every include of a long loop" {
   for n in 0..17 {
     layers.fake_folder("config", [("{n}", "include {(n + 1) % 17}")])
   }

@@ -15,7 +15,7 @@ test "a value is read as the type that's asked for" {
   expect config_with("[a, b]").list("x") == ["a", "b"]
 }
 
-test "a value of another type is refused" {
+test "a getter refuses a value of another type" {
   expect config_with("[a]").text("x") fails layers.Error { problem: :wrong_type("x", _), .. }
   expect config_with("a").list("x") fails layers.Error { problem: :wrong_type("x", _), .. }
   for value in ["80a", "1.5", "[1]", `""`, "9223372036854775808"] {
@@ -23,7 +23,7 @@ test "a value of another type is refused" {
   }
 }
 
-test "the error names the chain that led to the value, and not the value" {
+test "a getter's error names the chain that led to the value, and not the value" {
   message = "{config_with("hunter2").bool("x")}" catch error { "{error}" }
   expect message == "top.conf:2 -> a.conf:1: x has to be true or false"
 }

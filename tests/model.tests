@@ -70,16 +70,17 @@ fn Pattern.listing(self) -> Str? {
   }
 }
 
-table Word | spelling: Str | meaning: Str {
-  plain    | "x"           | "x"
-  number   | "80"          | "80"
-  spaced   | "y z"         | "y z"
-  quoted   | `"[#, \"]"`   | `[#, "]`
-  empty    | `""`          | ""
+// Each text that a line can have: how it's written, and what it means.
+table Sample | spelling: Str | meaning: Str {
+  plain      | "x"           | "x"
+  number     | "80"          | "80"
+  spaced     | "y z"         | "y z"
+  quoted     | `"[#, \"]"`   | `[#, "]`
+  empty      | `""`          | ""
 }
 
 type Key = a | b
-type Words = List<Word> where it.size <= 2
+type Samples = List<Sample> where it.size <= 2
 
 type Line =
   | include(Name)
@@ -87,9 +88,9 @@ type Line =
   | include_matches(Pattern, is_optional: Bool)
   | include_once(Name)
   | include_matches_once(Pattern)
-  | set_text(Key, Word)
-  | set_list(Key, Words)
-  | extend(Key, Words)
+  | set_text(Key, Sample)
+  | set_list(Key, Samples)
+  | extend(Key, Samples)
   | comment
   | blank
   | malformed
@@ -126,9 +127,9 @@ fn Folder.contents_of(self, file: File) -> Text {
     :include_matches(pattern, true) => "include_if_exists {file.way_to_root}{pattern.path}"
     :include_once(name) => "include_once {file.way_to_root}{name.path}"
     :include_matches_once(pattern) => "include_once {file.way_to_root}{pattern.path}"
-    :set_text(key, word) => "{key} = {word.spelling}"
-    :set_list(key, words) => "{key} = [{words.map(word => word.spelling).join(", ")}]"
-    :extend(key, words) => "{key} += [{words.map(word => word.spelling).join(",")}]"
+    :set_text(key, sample) => "{key} = {sample.spelling}"
+    :set_list(key, samples) => "{key} = [{samples.map(sample => sample.spelling).join(", ")}]"
+    :extend(key, samples) => "{key} += [{samples.map(sample => sample.spelling).join(",")}]"
     :comment => "# a = 1"
     :blank => ""
     :malformed => "a = [x"
@@ -277,15 +278,15 @@ fn model(folder: Folder, limit: Int, size_limit: Size = 4_000_000) -> Outcome {
     })
 
     match line {
-      :set_text(_, word) => (entry.value, entry.items) = (:text(word.meaning), none)
-      :set_list(_, words) => entry.items = some(items_of(words, chain))
-      :extend(_, words) => {
+      :set_text(_, sample) => (entry.value, entry.items) = (:text(sample.meaning), none)
+      :set_list(_, samples) => entry.items = some(items_of(samples, chain))
+      :extend(_, samples) => {
         before = entry.items else {
           set_at = entry.history.last()?.last() else panic("a line set the text")
           return :refused(layers.Error { problem: :extends_text("{key}", set_at), chain })
         }
 
-        entry.items = before + items_of(words, chain)
+        entry.items = before + items_of(samples, chain)
       }
       else => {}
     }
@@ -297,8 +298,8 @@ fn model(folder: Folder, limit: Int, size_limit: Size = 4_000_000) -> Outcome {
   :loaded(entries.values(), meter.sources)
 }
 
-fn items_of(words: [Word], chain: Chain) -> List<(Text, Chain)> {
-  words.map(word => (copy word.meaning, chain))
+fn items_of(samples: [Sample], chain: Chain) -> List<(Text, Chain)> {
+  samples.map(sample => (copy sample.meaning, chain))
 }
 
 fn actual(folder: Folder, limit: Limit, size_limit: Size = 4_000_000) -> Outcome {
@@ -398,7 +399,7 @@ test "every way that three files can include each other loads as the model says"
       if (graph >> (from * 3 + to)) & 1 == 1 {
         if is_once { Line.include_once(targets[to]) } else { :include(targets[to]) }
       } else {
-        :extend(:a, [Word.all[to]])
+        :extend(:a, [Sample.all[to]])
       }
     })
   })
@@ -434,7 +435,7 @@ test "every pattern and optional include loads as the model says, in every file"
 
   holder = each(Name.base, :env, :link_out, :escape)
   lines = List.filled_by(File.all.size, at => {
-    if holder.file == File.all[at] { line } else { :extend(:a, [Word.all[at]]) }
+    if holder.file == File.all[at] { line } else { :extend(:a, [Sample.all[at]]) }
   })
 
   is_allowed = each(true, false)

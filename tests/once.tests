@@ -39,7 +39,7 @@ test "two roles share a common file, and each load starts afresh" {
   }
 }
 
-test "a file that any kind of include has read is skipped" {
+test "include_once skips a file that any kind of include has read" {
   write_a()
   write_top(
     "{each("include", "include_if_exists", "include_once")} a.conf\ninclude_once ./a.conf\n"
@@ -49,14 +49,14 @@ test "a file that any kind of include has read is skipped" {
   expect config.explain_sources().ends_with("\nskipped a.conf (included by top.conf:2)")
 }
 
-test "the other includes still read their file every time" {
+test "include and include_if_exists read a file again after include_once" {
   word = each("include", "include_if_exists")
   write_a()
   write_top("include_once {each("a.conf", "a*")}\n{word} {each("a.conf", "a*")}\n")
   expect load("top.conf").list("n") == ["a", "a"]
 }
 
-test "a link or a hard link is the same file, and a copy isn't" {
+test "for include_once, a link or a hard link is the same file, and a copy isn't" {
   write_a()
   write_top(["a", "link", "hard", "copy"].map(name => "include_once {name}.conf\n").join(""))
   make_link("link.conf", "a.conf")
@@ -69,7 +69,7 @@ test "a link or a hard link is the same file, and a copy isn't" {
   expect names_of(config, :skipped) == ["link.conf", "hard.conf"]
 }
 
-test "each match is judged when its turn comes" {
+test "include_once judges each match when its turn comes" {
   layers.fake_folder("config", [
     ("top.conf", "include d/b.conf\ninclude_once d/*.conf\ninclude_once d/*.conf\n"),
     ("d/a.conf", "include c.conf\nn += [a]\n"),
@@ -126,7 +126,7 @@ test "a skipped file is never too deep" {
     == "top.conf:1 -> b.conf:1: including a.conf would pass the depth limit of 1"
 }
 
-test "a bad name or line fails as it does for include" {
+test "include_once refuses a bad name or line as include does" {
   (line, message) = each(
     ("include_once gone.conf", "can't read gone.conf: no such file or folder"),
     ("include_once gone/*", "can't read gone: no such file or folder"),
@@ -141,7 +141,7 @@ test "a bad name or line fails as it does for include" {
   expect "{load_error("top.conf")}" == "top.conf:1: {message}"
 }
 
-test "a name outside the root is refused, even if it leads to a file that has been read" {
+test "include_once refuses a name outside the root, even if it leads to a file that has been read" {
   path = each("../config/a.conf", "out.conf")
   write_a()
   write_top("include a.conf\ninclude_once {path}\n")
@@ -150,7 +150,7 @@ test "a name outside the root is refused, even if it leads to a file that has be
     == if path == "out.conf" { :link_refused(path) } else { :outside_root(path) }
 }
 
-test "a file that the marked call allowed is read once" {
+test "include_once reads a file that the marked call allowed once" {
   write_top("include_once /etc/fleet/tls.conf\n".repeat(2))
   write_tls()
   var loader = loader_with_tls()

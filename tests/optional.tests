@@ -27,7 +27,7 @@ test "an optional include does nothing if the file or its folder is absent" {
   expect loader.load("top.conf", depth_limit: each(0, 1)).int("port") == 80
 }
 
-test "a file that's there is included as any other is" {
+test "an optional file that's there is included as any other is" {
   include_optionally()
   layers.fake_folder("config", [("hosts/web1.conf", "port = 8081\n")])
   config = load("top.conf")
@@ -50,7 +50,7 @@ test "a fault inside an optional file is an error" {
     == "top.conf:2 -> hosts/web1.conf:1: can't read hosts/gone.conf: no such file or folder"
 }
 
-test "a folder isn't absent, and nor is a file that may not be read" {
+test "an optional file isn't absent if it's a folder, or may not be read" {
   include_optionally()
   layers.fake_folder("config", [("hosts/web1.conf/a.conf", "")])
   expect load_error("top.conf") == at_the_include(:unreadable("hosts/web1.conf", :is_folder))
@@ -60,13 +60,13 @@ test "a folder isn't absent, and nor is a file that may not be read" {
   expect load_error("top.conf") == at_the_include(:unreadable("hosts/web1.conf/a.conf", :denied))
 }
 
-test "a file in the place of a folder is an error" {
+test "a file in the place of an optional file's folder is an error" {
   include_optionally()
   layers.fake_folder("config", [("hosts", "")])
   expect load_error("top.conf") == at_the_include(:unreadable("hosts/web1.conf", :not_folder))
 }
 
-test "a broken link anywhere on the way is an error" {
+test "a broken link anywhere on the way to an optional file is an error" {
   (path, link) = each(
     ("hosts/web1.conf", "hosts/web1.conf"),
     ("hosts/web1.conf", "hosts"),
@@ -91,7 +91,7 @@ test "a file may be absent from a folder that a sound link leads to" {
   expect load("top.conf").int("port") == 80
 }
 
-test "a name outside the root is an error, whether or not it exists" {
+test "an optional name outside the root is an error, whether or not it exists" {
   if each(true, false) { layers.fake_folder("private", [("a.conf", "")]) }
   include_optionally("../private/a.conf")
   expect load_error("top.conf") == at_the_include(:outside_root("../private/a.conf"))
@@ -137,7 +137,7 @@ test "a file that the marked call allowed may be absent, but not a broken link" 
   expect loader.load("top.conf") fails at_the_include(:unreadable(path, :missing))
 }
 
-test "a link in the root to such a file is broken once the file has gone" {
+test "a link in the root to an allowed file is broken once that file has gone" {
   include_optionally("tls.conf")
   write_tls()
   var loader = loader_with_tls("tls.conf")

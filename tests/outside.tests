@@ -5,7 +5,7 @@ import ./helpers { history_of, loader_with_tls, make_link, new_loader }
 
 with layers
 
-test "the marked call lets an include read that file, however the path is spelled" {
+test "the marked call lets an include read its file, however the path is written" {
   (allowed, written, name) = each(
     ("/etc/fleet/tls.conf", "/etc/fleet/tls.conf", "/etc/fleet/tls.conf"),
     ("/etc//fleet/./tls.conf", "/etc/x/../fleet/tls.conf", "/etc/fleet/tls.conf"),
@@ -49,7 +49,7 @@ test "a handle for a folder allows nothing in it" {
   expect loader.load("/etc/fleet") fails layers.Error { problem: :unreadable(_, :is_folder), .. }
 }
 
-test "an outside file is held to the other rules" {
+test "an outside file may be missing, close a cycle or be too deep, as any other may" {
   layers.fake_folder("config", [("a.conf", "include /etc/fleet/tls.conf")])
   var loader = loader_with_tls()
   expect loader.load("a.conf") fails layers.Error { problem: :unreadable(_, :missing), .. }

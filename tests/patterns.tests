@@ -44,7 +44,7 @@ test "matches are included in byte order, each one level below the pattern's fil
   expect "{error}" == "top.conf:2: including conf.d/10-db.conf would pass the depth limit of 0"
 }
 
-test "only a star is special, and having no match is fine" {
+test "only a star is special in a pattern, and having no match is fine" {
   (pattern, seen) = each(
     ("d/*", "a a? aa ab aba"),
     ("d/a*a", "aa aba"),
@@ -84,7 +84,7 @@ test "a folder that can't be listed is an error, even if it's optional" {
   expect seen_after("{each("include", "include_if_exists")} {folder}/*") == "top.conf:2: {problem}"
 }
 
-test "so is a match that's a folder or a broken link" {
+test "a match that's a folder or a broken link is an error, even if it's optional" {
   word = each("include", "include_if_exists")
   write_fragments("d", ["a", "b1/inner"])
   make_link("d/b2", "gone")
@@ -92,7 +92,7 @@ test "so is a match that's a folder or a broken link" {
   expect seen_after("{word} d/*2") == "top.conf:2: can't read d/b2: no such file or folder"
 }
 
-test "so is a match that's removed once it has been listed" {
+test "a match that's removed once it has been listed is an error, even if it's optional" {
   write_fragments("d", ["a"])
   Fs.list.answer_next(:ok(["a", "b"]))
   expect seen_after("{each("include", "include_if_exists")} d/*")

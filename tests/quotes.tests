@@ -22,7 +22,7 @@ test "a text that would end between quotes is malformed, and the error holds no 
   }
 }
 
-test "any other quote is an ordinary character" {
+test "a quote inside a text is an ordinary character if the text wouldn't end between quotes" {
   (written, value) = each(
     (`"send --to \"ops #2\" --urgent"`, layers.Value.text(`send --to "ops #2" --urgent`)),
     (`say "hi" # to "them"`, :text(`say "hi"`)),
@@ -38,7 +38,7 @@ test "any other quote is an ordinary character" {
   expect load("top.conf").get("x")?.value == value
 }
 
-test "a ' is an ordinary character in a path too" {
+test "a ' is an ordinary character in a path" {
   layers.fake_folder("config", [
     ("top.conf", "include 'a.conf'\n"),
     ("a.conf", "x = plain\n"),

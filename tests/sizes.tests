@@ -39,7 +39,7 @@ test "a load may have 4,000,000 bytes unless the caller states another limit" {
     == "top.conf:2: reading a.conf would pass the size limit of 4000000 bytes"
 }
 
-test "every byte counts" {
+test "every byte of a file counts toward the size limit" {
   (contents, size) = each(("motto = é\n", 11), ("\u{feff}# note\r\n\r\n", 13), ("\n", 1))
   write_top(contents)
   var loader = new_loader()
@@ -50,7 +50,7 @@ test "every byte counts" {
   }
 }
 
-test "an empty file fits when nothing is left" {
+test "an empty file fits when nothing is left of the size limit" {
   layers.fake_folder("config", [("top.conf", "include a.conf\n"), ("a.conf", "")])
   var loader = new_loader()
   expect loader.load("top.conf", size_limit: 15) succeeds
@@ -63,7 +63,7 @@ test "a file that's too large is refused whatever it holds" {
     == "reading top.conf would pass the size limit of 4 bytes"
 }
 
-test "a file that's also too deep or closes a cycle is reported for that" {
+test "a file that's too large, but also too deep or closes a cycle, is reported for that" {
   write_repeated_include()
   var loader = new_loader()
   expect "{error_of(() => loader.load("top.conf", depth_limit: 0, size_limit: 30))}"
@@ -74,7 +74,7 @@ test "a file that's also too deep or closes a cycle is reported for that" {
     == "top.conf:1: include cycle: top.conf:1 -> top.conf"
 }
 
-test "so is one that can't be found or may not be read" {
+test "a file that can't be found or may not be read is reported for that, and not for its size" {
   (name, problem) = each(
     ("gone.conf", layers.Problem.unreadable("gone.conf", :missing)),
     ("a.conf", :unreadable("a.conf", :denied)),
@@ -96,7 +96,7 @@ test "a file that's over its handle's own limit may not be read, whatever the lo
     == "reading top.conf would pass the size limit of 29 bytes"
 }
 
-test "a file that the marked call allowed counts too" {
+test "a file that the marked call allowed counts toward the size limit" {
   write_top("include /etc/fleet/tls.conf\n")
   write_tls()
   var loader = new_loader()

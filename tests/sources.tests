@@ -29,7 +29,7 @@ test "what was picked up is worded in the order in which it was met" {
     """
 }
 
-test "as data, each entry has its kind, its name and its chain" {
+test "each source has its kind, its name and its chain" {
   sources = load_drop_ins().sources
   expect sources.map(source => (source.kind, source.name, source.chain().size)) == [
     (:read, "top.conf", 0),
@@ -45,7 +45,7 @@ test "as data, each entry has its kind, its name and its chain" {
     == [Place { file: "top.conf", line: 1 }, Place { file: "conf.d/a.conf", line: 2 }]
 }
 
-test "the words show no values, and a listed name can't forge a line" {
+test "explain_sources shows no values, and a listed name can't forge a line in it" {
   layers.fake_folder("config", [("top.conf", "include ./x*"), ("x\nread y\r", "key = secret")])
   config = load("./top.conf")
   expect config.explain_sources() == "read top.conf\n" + `read x\nread y\r (included by top.conf:1)`

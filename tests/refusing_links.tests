@@ -1,3 +1,5 @@
+// Tests `refuse_links`.
+//
 // A program's limits can let the root's handle follow a link to another disk. A fake disk has no
 // limits, so here config/big stands for that disk: the handle follows links to it, and no include
 // names it.
@@ -90,7 +92,7 @@ test "nothing from the other disk is used, whenever a link is swapped in or out"
   expect said != "secret" and (target == :their_file or not said.contains("payslip"))
 }
 
-test "nor is it if the link is only there for one call" {
+test "nothing from the other disk is used if a link to it is only there for one call" {
   (target, spot) = each(
     (Target.near_file, Spot.near_file),
     (:deep_file, :deep_file),
@@ -104,7 +106,7 @@ test "nor is it if the link is only there for one call" {
   expect said != "secret" and not said.contains("payslip")
 }
 
-test "a link that stays in the root is refused too, and only if the program chose that" {
+test "a link that stays in the root is only refused if the program refuses links" {
   layers.fake_folder("config", [("top.conf", "include in.conf\n"), ("real.conf", "key = inside\n")])
   make_link("in.conf", "real.conf")
   expect load("top.conf").text("key") == "inside"
@@ -118,7 +120,7 @@ test "a link that stays in the root is refused too, and only if the program chos
   }
 }
 
-test "the root itself may be a link, and may be restricted to certain names" {
+test "a program that refuses links may have a root that's a link, or is restricted to some names" {
   layers.fake_folder("v1", [
     ("top.conf", "include d/a.conf\ninclude_if_exists d/gone.conf\ninclude b*"),
     ("d/a.conf", "n += [a]"),
@@ -136,7 +138,7 @@ test "the root itself may be a link, and may be restricted to certain names" {
   expect loader.load("top.conf").list("n") == ["a", "b"]
 }
 
-test "the marked call can still allow a link" {
+test "the marked call can allow a link in a program that refuses links" {
   write_tls()
   write_top("{each(Word.all).text} {each("tls.conf", "tls*")}")
   make_link("tls.conf", "/etc/fleet/tls.conf")

@@ -1,4 +1,5 @@
-// Loads a config while a deploy replaces its files, each by renaming a new file over it.
+// Loads a config while a deploy replaces its files, each by renaming a new file over it. The load
+// mustn't take one file for another, and so make up a cycle or a skip.
 import file_details
 import io
 import layers { Place }
@@ -47,7 +48,7 @@ test "a file that's given the inode of one that was replaced isn't a cycle" {
   expect load_during(deploy).int("port") == 80
 }
 
-test "nor is one that's given the inode of a file that was removed, but a failed lookup is reported" {
+test "a file with a removed file's inode isn't a cycle, but a failed lookup is reported" {
   layers.fake_folder("config", [("a.conf", "include b.conf"), ("b.conf", "port = 80")])
   stat = io.stat("config/a.conf") else panic("it was just written")
   is_removed = each(true, false)
@@ -89,13 +90,13 @@ fn write_deploy(top: Str) {
   layers.fake_folder("new", [("b.conf", "n += [B]"), ("c.conf", "n += [C]")])
 }
 
-test "a file that's replaced still counts as read under the name that it was read by" {
+test "include_once skips a replaced file under the name that it was read by" {
   write_deploy("{each("include", "include_once")} b.conf\ninclude_once b.conf")
   (at, item) = each((3, "B"), (4, "b"))
   expect load_during(replacing("b.conf", at)).list("n") == [item]
 }
 
-test "by another name, its new version is read once" {
+test "include_once reads a replaced file's new version once by another name" {
   write_deploy("include b.conf\n" + "include_once link.conf\n".repeat(2))
   make_link("link.conf", "b.conf")
   expect load_during(replacing("b.conf", 4)).list("n") == ["b", "B"]
@@ -178,7 +179,7 @@ test "include_once fails if a file looks like one that has gone from the name th
   }
 }
 
-test "it fails so whatever has become of that name, unless the lookup itself fails" {
+test "a lookalike is in doubt however the first name has gone, unless that lookup itself fails" {
   write_deploy("include b.conf\ninclude_once c.conf")
   stat = stat_of("config/b.conf")
   changed = layers.Problem.changed("c.conf")
@@ -216,16 +217,16 @@ test "a skip doesn't hide a cycle through a file that has gone from its first na
 const names: List<Text> = ["a.conf", "b.conf", "c.conf"]
 
 type FileIndex = Int where 0 <= it <= 2
-type Call = Int where 0 <= it <= 8
+type EarlyCall = Int where 0 <= it <= 8
 
 // The files that a file includes, and when it's replaced, if ever.
-data File { includes: List<FileIndex>, replaced_at: Call? } where includes.size <= 2
+data Fragment { includes: List<FileIndex>, replaced_at: EarlyCall? } where includes.size <= 2
 
 fn explanation_during(take deploy: Meddler, depth_limit: Size) -> Text {
   load_during(deploy, depth_limit).explain("seen") catch error { "{error}" }
 }
 
-test "a deploy that changes no line changes no load" (files: [File; 3]) {
+test "a deploy that changes no line changes no load" (files: [Fragment; 3]) {
   word = each("include", "include_once")
   var renames = List<Rename>()
   for index, file in files {

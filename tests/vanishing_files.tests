@@ -1,5 +1,6 @@
-// Loads a config while a deploy points a link at a new release, and then removes the old one. Each
-// release has the same files, so a load has to give them all, or fail.
+// A deploy mustn't make a file vanish from a load. Most of these point a link at a new release and
+// then remove the old one, and the last two rename a file into a folder as it's listed. The files
+// are there throughout, so a load has to give them all, or fail.
 import file_details
 import grants
 import layers
@@ -145,7 +146,7 @@ test "wherever a deploy's steps fall, no kind of include loses a file" (
   }
 }
 
-test "nor does a pattern lose a file that's renamed into place as its folder is listed" {
+test "a pattern doesn't lose a file that's renamed into place as its folder is listed" {
   (folder, name) = (each("d", "link", "."), each("a.inc", "b.inc"))
   write_top("{each(Word.all).text} {folder}/*.inc")
   for place in ["config", "config/d", "new"] {
