@@ -2,13 +2,7 @@
 # Adds the package to a new program, as a user would. It has to work with only a grant to read
 # files, and the program's build rules have to be able to forbid the marked call.
 set -e
-
-work=$(mktemp -d)
-trap 'rm -rf "$work"' EXIT
-mkdir -p "$work/layers" "$work/app/src"
-cp -R package.stet layers.stet layers.fakes src "$work/layers"
-head -n 1 package.stet > "$work/app/package.stet"
-cd "$work/app"
+. test/new_app.inc
 
 write_program() {
   cat > src/main.stet <<END
@@ -40,8 +34,6 @@ expect_ban() {
 
 marked_call='loader.allow_outside("../tls.conf", grants.readable("./tls.conf"))'
 write_program "$marked_call"
-stet add ../layers acme/layers || true  # This exits with an error until the grant is written.
-echo '  may use files.read' >> package.stet
 
 mkdir config
 echo 'include ../tls.conf' > config/app.conf

@@ -2,13 +2,7 @@
 # Adds the package to a program whose limits say `including`, so that the root's handle follows a
 # link to another disk. A fake disk has no limits, and so can't show this.
 set -e
-
-work=$(mktemp -d)
-trap 'rm -rf "$work"' EXIT
-mkdir -p "$work/layers" "$work/app/src"
-cp -R package.stet layers.stet layers.fakes src "$work/layers"
-head -n 1 package.stet > "$work/app/package.stet"
-cd "$work/app"
+. test/new_app.inc
 
 cat > src/main.stet <<'END'
 import acme/layers
@@ -26,8 +20,7 @@ fn main() {
 }
 END
 
-stet add ../layers acme/layers || true  # This exits with an error until the grant is written.
-printf '%s\n' '  may use files.read' 'limits' '  may edit data including $MORE_DATA' >> package.stet
+printf '%s\n' 'limits' '  may edit data including $MORE_DATA' >> package.stet
 stet build
 
 mkdir -p data/config big
