@@ -135,7 +135,7 @@ pub fn expand(
       fail error_at(line.origin, :malformed(e.message))
     }
 
-    (path, kind) = match statement {
+    (kind, path) = match statement {
       :blank => continue
       :assign(key, change) => {
         // No skip or limit takes this line out of what's found.
@@ -149,9 +149,7 @@ pub fn expand(
         assignments.push(Assignment { key, change, origin: line.origin })
         continue
       }
-      :include(path) => (path, IncludeKind.plain)
-      :include_if_exists(path) => (path, IncludeKind.optional)
-      :include_once(path) => (path, IncludeKind.once)
+      :include(kind, path) => (kind, path)
     }
 
     found = include(edit chain, edit files, line.file, path, kind) catch problem {

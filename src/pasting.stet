@@ -222,9 +222,7 @@ pub spec fn in_line(disk: Snapshot, name: Name, line: Str, here: [Step], limit: 
   match statement {
     :blank => []
     :assign(key, change) => [Finding { what: :assignment(key, change), chain }]
-    :include(path) => in_include(disk, name, path, :plain, here, limit)
-    :include_if_exists(path) => in_include(disk, name, path, :optional, here, limit)
-    :include_once(path) => in_include(disk, name, path, :once, here, limit)
+    :include(kind, path) => in_include(disk, name, path, kind, here, limit)
   }
 }
 

@@ -4,13 +4,14 @@ import ./values { Change, Value }
 
 pub type Statement =
   | blank
-  | include(path: Text)
-  | include_if_exists(path: Text)
-  | include_once(path: Text)
+  | include(kind: IncludeKind, path: Text)
   | assign(key: Text, change: Change)
 
-// An include's word: `include`, `include_if_exists` or `include_once`.
-pub type IncludeKind = plain | optional | once
+pub table IncludeKind | word: Str {
+  plain               | "include"
+  optional            | "include_if_exists"
+  once                | "include_once"
+}
 
 // The message never quotes the line, which may hold a secret.
 pub data Malformed { message: Text }
@@ -52,9 +53,10 @@ fn parse_statement(edit input: Scanner) -> Statement {
   if key.is_empty() { fail Malformed { message: "expected a key or an include" } }
   input.skip_while(blanks)
 
-  if key == "include" { return :include(parse_path(edit input, key)) }
-  if key == "include_if_exists" { return :include_if_exists(parse_path(edit input, key)) }
-  if key == "include_once" { return :include_once(parse_path(edit input, key)) }
+  for kind in IncludeKind.all {
+    if key == kind.word { return :include(kind, parse_path(edit input, key)) }
+  }
+
   is_set = input.eat("=")
   if not is_set and not input.eat("+=") {
     fail Malformed { message: "expected = or += after the key" }

@@ -1,6 +1,11 @@
 fn sets(key: Str, text: Str) -> Statement { :assign(key, :set(:text(text))) }
 fn sets_list(key: Str, take items: List<Text>) -> Statement { :assign(key, :set(:list(items))) }
 
+// Tries each kind of include. The words are written out, so that the parser's table is checked.
+fn each_include() -> (Str, IncludeKind) {
+  each(("include", IncludeKind.plain), ("include_if_exists", :optional), ("include_once", :once))
+}
+
 test "blank lines and comments say nothing" {
   expect parse_line(each("", " \t", "# port = 80", "  #include a.conf")) == :blank
 }
@@ -26,8 +31,10 @@ test "a key has only letters, digits, _, - and ., doesn't end in -, and keeps it
   expect (statement == sets(key, "1")) == is_key
 }
 
-test "only the lower-case word is an include" {
-  expect parse_line("Include = a.conf") == sets("Include", "a.conf")
+test "only an include's very word starts one, and any other is a key" {
+  (word, _) = each_include()
+  key = each("I{word[1..]}", "{word}.a", "include_if", "include_on")
+  expect parse_line("{key} = a.conf") == sets(key, "a.conf")
 }
 
 test "every control character but the tab is refused, wherever it is" {
@@ -54,45 +61,27 @@ test "a sign and a bracket are only refused at the start of a value" {
   text = each("+", "-", "+-[b]", "- b [c]", "b +[c]", "b-")
   expect parse_line("a = {text} # [d]") == sets("a", text)
   expect parse_line("a = [+[b, - [c]") == sets_list("a", ["+[b", "- [c"])
-  expect parse_line("include -[a].conf") == :include("-[a].conf")
+  expect parse_line("include -[a].conf") == :include(:plain, "-[a].conf")
 }
 
 test "an include names a path" {
-  expect parse_line("include ../a b.conf # shared") == :include("../a b.conf")
-  expect parse_line(`include "#1.conf"`) == :include("#1.conf")
-  expect parse_line("include EU/[a,b].conf") == :include("EU/[a,b].conf")
-}
-
-test "an optional include names one in the same way, and only that very word starts one" {
-  expect parse_line("include_if_exists a b.conf # shared") == :include_if_exists("a b.conf")
-  expect parse_line(`include_if_exists "#1.conf"`) == :include_if_exists("#1.conf")
-  key = each("include_if", "include_if_exists.a", "Include_if_exists")
-  expect parse_line("{key} = 1") == sets(key, "1")
-}
-
-test "include_once names a path too, and only that very word starts one" {
-  expect parse_line("include_once a b.conf # shared") == :include_once("a b.conf")
-  expect parse_line(`include_once "#1.conf"`) == :include_once("#1.conf")
-  key = each("include_on", "include_once.a", "Include_once")
-  expect parse_line("{key} = 1") == sets(key, "1")
+  (word, kind) = each_include()
+  expect parse_line("{word} ../a b.conf # shared") == :include(kind, "../a b.conf")
+  expect parse_line("{word} \"#1.conf\"") == :include(kind, "#1.conf")
+  expect parse_line("{word} EU/[a,b].conf") == :include(kind, "EU/[a,b].conf")
 }
 
 test "a star may only be in the last part of a path" {
-  word = each("include", "include_if_exists", "include_once")
+  (word, _) = each_include()
   expect complaint("{word} {each("*", "d/*", `"d/*b*"`, "d/* # a/b")}") == "accepted"
   expect complaint("{word} {each("*/a", "d/*/", "a*b/*", `"*/a"`, "*/../a")}")
     == "a * can only be in the last part of a path"
 }
 
-test "an optional include needs a path, and can't be a key" {
-  expect complaint("include_if_exists") == "expected a path after include_if_exists"
-  expect complaint("include_if_exists {each("= x", "+= [x]")}")
-    == "include_if_exists takes no = or +="
-}
-
-test "include_once needs a path, and can't be a key" {
-  expect complaint("include_once") == "expected a path after include_once"
-  expect complaint("include_once {each("= x", "+= [x]")}") == "include_once takes no = or +="
+test "an include needs a path, and its word can't be a key" {
+  (word, _) = each_include()
+  expect complaint(word) == "expected a path after {word}"
+  expect complaint("{word} {each("= x", "= a.conf", "+= [x]")}") == "{word} takes no = or +="
 }
 
 fn complaint(line: Str) -> Text {
@@ -122,9 +111,6 @@ test complaint {
   `a = "b`           => "the quotes aren't closed on this line"
   `a = "C:\data"`    => `expected ", \, n or t after the backslash`
   `a = "b\`          => `expected ", \, n or t after the backslash`
-  "include"          => "expected a path after include"
-  "include = a.conf" => "include takes no = or +="
-  "include += [a]"   => "include takes no = or +="
   "# old\rport = 80" => "the line has a control character"
 }
 
@@ -159,14 +145,16 @@ type Pairs = List<Marks> where it.size <= 3
 test "a text with pairs of quotes is read whole, or else refused" (pairs: Pairs) {
   insides = pairs.map(marks => marks.map(mark => mark.text).join(""))
   text = "a" + insides.map(inside => "{each("", " b")}\"{inside}\"").join("")
-  (line, meant) = each(
-    ("k = {text}", sets("k", text)),
-    ("k = [{text}]", sets_list("k", [text])),
-    ("k += [\"b\\\"\", {text}, {text}]", :assign("k", :extend(["b\"", text, text]))),
-    ("include {text}", :include(text)),
-    ("include_if_exists {text}", :include_if_exists(text)),
-    ("include_once {text}", :include_once(text)),
-  )
+  (line, meant) = if each(true, false) {
+    (word, kind) = each_include()
+    ("{word} {text}", Statement.include(kind, text))
+  } else {
+    each(
+      ("k = {text}", sets("k", text)),
+      ("k = [{text}]", sets_list("k", [text])),
+      ("k += [\"b\\\"\", {text}, {text}]", :assign("k", :extend(["b\"", text, text]))),
+    )
+  }
 
   comment = each("", " # c", ` # "c"`, ` # 5"`)
   statement = parse_line("{line}{comment}") catch error {
