@@ -6,13 +6,12 @@
 pub module
 
 import grants
-import system
 import ./src/chains
 import ./src/errors
 import ./src/files { Files, bytes_read }
 import ./src/includes
 import ./src/merging
-import ./src/names
+import ./src/names { Spelling, from_root }
 import ./src/origins
 import ./src/outcomes { is_merged_from, is_refused_for }
 import ./src/pasting { Snapshot, as_picked_up, has_read_from, in_load, picked_up_by }
@@ -56,18 +55,14 @@ pub fn Loader.new(take root: grants.Readable, refuse_links: Bool = false) -> Loa
 // Nothing beside that file is allowed, so each outside file that it includes needs its own call.
 pub restricted fn Loader.allow_outside(edit self, path: Str, take file: grants.Readable) {
   weakens "Whoever can write to this file outside the root chooses the program's settings."
-  claim Files.add_outside(_, names.from_root(path)) called
-  claim Files.add_outside(_, names.from_root(system.decode_file_name(path))) called
+  claim every spelling in Spelling.all { Files.add_outside(_, from_root(path, spelling)) called }
   claim before Files.add_outside(_, name, handle) {
-    (name == names.from_root(path) or name == names.from_root(system.decode_file_name(path)))
+    (any spelling in Spelling.all { name == from_root(path, spelling) })
       and identical(handle.value, old file)
   }
 
-  // The path may be spelled as a listing gave it, or as an include writes it. The two only differ
-  // if it has one of the characters that stand for bytes.
   shared_file = Frozen.of(file)
-  @files.add_outside(names.from_root(path), shared_file)
-  @files.add_outside(names.from_root(system.decode_file_name(path)), shared_file)
+  for spelling in Spelling.all { @files.add_outside(from_root(path, spelling), shared_file) }
 }
 
 // Loads the file `top`, which is named from the root. Each call reads the files afresh.
@@ -100,7 +95,7 @@ pub fn Loader.load(
   // The config, or else the error, is the one that the lines of the files call for.
   claim every disk: Snapshot {
     if has_read_from(disk) {
-      found = in_load(disk, names.from_root(top), depth_limit, size_limit)
+      found = in_load(disk, from_root(top, :escaped), depth_limit, size_limit)
       if succeeds {
         is_merged_from(result, found)
       } else {
@@ -113,12 +108,12 @@ pub fn Loader.load(
   // match.
   claim every disk: Snapshot {
     if has_read_from(disk) and succeeds {
-      as_picked_up(result.sources) == picked_up_by(disk, names.from_root(top), depth_limit)
+      as_picked_up(result.sources) == picked_up_by(disk, from_root(top, :escaped), depth_limit)
     }
   }
 
   (assignments, picked_up) =
-    includes.expand(edit @files, names.from_root(top), depth_limit, size_limit)
+    includes.expand(edit @files, from_root(top, :escaped), depth_limit, size_limit)
   proof outcomes.clashes_agree(assignments)
   proof outcomes.histories_agree(assignments)
   merging.merge(assignments, picked_up)

@@ -206,7 +206,7 @@ fn include(
     }
   }
 
-  name = file.beside(path)
+  name = file.beside(path, :literal)
   if pattern_in(path) is some(pattern) {
     chain.find_matches(edit files, name, pattern, kind)
   } else if kind == :optional and files.is_absent(name) {

@@ -1,9 +1,16 @@
-// The names of config files, each with one spelling. This module goes by the text of a path alone.
-// Links are dealt with where a file is opened.
-//
-// A name is spelled as Stet spells a file's, in which a few characters stand for bytes that aren't
-// UTF-8. So a name that really has one of those characters has to be escaped.
+// The names of config files, each in one form. This module goes by the text of a path alone. Links
+// are dealt with where a file is opened.
 import system
+
+// A name on the disk is any bytes, but a Text is UTF-8. So Stet escapes each byte that doesn't fit,
+// as a character from U+10FE80 to U+10FEFF, and escapes such a character if a name really has one.
+// A Name is always kept and shown that way, since that's what the disk's calls take. A path comes
+// in one of two spellings, which only differ if it has one of those characters:
+// - The top file's path is escaped, since it may come from an argument or a listing.
+// - An include's path is literal, since an operator means just what they typed.
+// - The marked call's path counts in both, since it may be copied from an include, or be the name
+//   of a match as a listing gave it.
+pub type Spelling = escaped | literal
 
 // A name starts at the root, unless it's absolute. It goes up `climbs` folders, and then down
 // through `parts`.
@@ -14,20 +21,20 @@ pub type Name { is_absolute: Bool, climbs: Size, parts: List<Text> }
 
   claim not @is_absolute or @climbs == 0
 
-// Resolves a path that the caller gave.
-pub fn from_root(path: Str) -> Name {
+// Resolves a path that starts at the root.
+pub fn from_root(path: Str, spelling: Spelling) -> Name {
   claim terminates
-  claim result.spot() == destination(Spot {}, path)
+  claim result.spot() == destination(Spot {}, as_escaped(path, spelling))
 
-  Name { is_absolute: false, climbs: 0, parts: [] }.follow(path)
+  Name { is_absolute: false, climbs: 0, parts: [] }.resolve(path, spelling)
 }
 
-// Resolves a path that's written in this file, and so starts in this file's folder.
-pub fn Name.beside(self, path: Str) -> Name {
+// Resolves a path that starts in this file's folder.
+pub fn Name.beside(self, path: Str, spelling: Spelling) -> Name {
   claim terminates
-  claim result.spot() == destination(@spot().parent(), system.decode_file_name(path))
+  claim result.spot() == destination(@spot().parent(), as_escaped(path, spelling))
 
-  @follow("..").follow(system.decode_file_name(path))
+  @folder().resolve(path, spelling)
 }
 
 pub fn Name.folder(self) -> Name {
@@ -58,6 +65,14 @@ pub fn Name.is_in_root(self) -> Bool {
   not @is_absolute and @climbs == 0
 }
 
+fn Name.resolve(take self, path: Str, spelling: Spelling) -> Name {
+  match spelling {
+    :escaped => @follow(path)
+    :literal => @follow(system.decode_file_name(path))
+  }
+}
+
+// Follows a path that's escaped.
 fn Name.follow(take self, path: Str) -> Name {
   claim result.spot() == destination((old self).spot(), path)
 
@@ -112,6 +127,10 @@ spec fn Spot.parent(self) -> Spot {
   if @is_absolute { self } else { Spot { ..self, climbs: @climbs + 1 } }
 }
 
+spec fn as_escaped(path: Str, spelling: Spelling) -> [u8] {
+  if spelling == :literal { system.decode_file_name(path).bytes } else { path.bytes }
+}
+
 spec fn destination(folder: Spot, path: [u8]) -> Spot {
   walked(if path.starts_with("/") { Spot { is_absolute: true } } else { folder }, path.parts('/'))
 }
@@ -142,7 +161,7 @@ proof fn repeat_starts_with(part: Str, count: Int) {
 
 // A name's text is enough to remember it by.
 pub proof fn text_resolves(name: Name) {
-  claim from_root(name.text()) == name
+  claim from_root(name.text(), :escaped) == name
 
   start = Spot { is_absolute: name.is_absolute, climbs: name.climbs }
   joined = name.parts.join("/")

@@ -1,6 +1,6 @@
 // Where a path that's written in a file leads, and whether that's in the root.
 fn resolved(file: Str, path: Str) -> (Text, Bool) {
-  name = from_root(file).beside(path)
+  name = from_root(file, :escaped).beside(path, :literal)
   ("{name}", name.is_in_root())
 }
 
@@ -37,8 +37,15 @@ test "a path is in the root exactly if it never climbs above it" (segments: List
     if depth < 0 { has_left = true }
   }
 
-  name = from_root(path)
+  name = from_root(path, each(Spelling.all))
   expect name.is_in_root() == not has_left
   expect name.parts.size - name.climbs == depth
-  expect from_root("{name}") == name
+  expect from_root("{name}", :escaped) == name
+}
+
+test "an escape character stands for a byte in an escaped path, and for itself in a literal one" {
+  character = "\u{10feff}"
+  root = from_root(".", :escaped)
+  expect from_root(character, :escaped) == root.entry([0xff])
+  expect from_root(character, :literal) == root.entry(character)
 }

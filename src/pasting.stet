@@ -237,7 +237,7 @@ pub spec fn in_include(
 ) -> [Finding] {
   decreases (max(limit + 1 - here.size, 0), 3, 0)
 
-  name = file.beside(path)
+  name = file.beside(path, :literal)
   if pattern_in(path) is some(pattern) {
     in_pattern(disk, name, pattern, kind, here, limit)
   } else if kind == :optional and disk.absent.has(name) {

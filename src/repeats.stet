@@ -9,7 +9,7 @@ pub type ReadFiles {
   labels: Set<Text>,
   by_id: Map<FileId, ReadFile>,  // Only the latest file to have an id can still have it.
 }
-  claim every _, file in @by_id { @labels.has(names.from_root(file.label).text()) }
+  claim every _, file in @by_id { @labels.has(names.from_root(file.label, :escaped).text()) }
 
 type ReadFile { label: Text, version: Version }
 
@@ -70,7 +70,7 @@ pub fn ReadFiles.has(self, edit files: Files, name: Name, version: Version) -> B
 
   // The id alone proves nothing, since a new file may have been given it. The name that was read
   // shows that it's the same file, even after an edit.
-  if files.still_has(names.from_root(earlier.label), version.id) { return true }
+  if files.still_has(names.from_root(earlier.label, :escaped), version.id) { return true }
 
   // This is either that file or a new one that looks just like it, so a skip might lose its
   // settings and a read might repeat them.
@@ -88,5 +88,8 @@ pub spec fn ReadFiles.is_on(self, disk: Snapshot) -> Bool {
 
   (every name: Name {
     if @has_name(name) { disk.id_of(name) is :found(id) and @by_id.has(id) }
-  }) and every id, file in @by_id { disk.id_of(names.from_root(file.label)) == :found(id) }
+  })
+    and every id, file in @by_id {
+      disk.id_of(names.from_root(file.label, :escaped)) == :found(id)
+    }
 }
