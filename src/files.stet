@@ -1,4 +1,6 @@
 // The only module that touches the disk.
+part links
+
 import grants
 import io
 import system
@@ -59,7 +61,7 @@ pub fn Files.identify(edit self, name: Name) -> Version fails Problem {
   claim before grants.Readable.stat(handle, below) {
     (old self).leads_to(name, handle, below)
       or Files.stat_in_root failed _
-      or (old @refuses_links and Files.check_way never returned _)
+      or (old @refuses_links and Files.refuse_links never returned _)
   }
 
   claim before grants.Readable.open(handle, below) { (old self).leads_to(name, handle, below) }
@@ -89,7 +91,7 @@ pub fn Files.identify(edit self, name: Name) -> Version fails Problem {
   found = if @outside.get(name) is some(file) {
     file.stat(".") catch e { fail :unreadable(path, e.reason) }
   } else if name.is_in_root() {
-    _ = @check_way(path)
+    @refuse_links(path)
     @stat_in_root(path) catch e { fail @problem_in_root(path, e) }
   } else {
     fail :outside_root(path)
@@ -126,35 +128,6 @@ fn Files.stat_in_root(edit self, path: Str) -> io.Stat? {
   if stat.kind == :link { @root.open(path).stat() } else { stat }
 }
 
-// If the program refuses links, this fails if there's one on the way to `path`. It returns what it
-// saw of the root and of each name on the way.
-//
-// A link could be swapped in just after this, so whatever is then read or listed only counts if a
-// second call sees the same. Swapping it out again still changes its folder's time.
-fn Files.check_way(self, path: Str) -> List<io.Stat?> fails Problem {
-  claim if not @refuses_links { succeeds and result.is_empty() }
-  claim if fails problem { problem is :link_forbidden(_) | :unreadable(_, _) }
-
-  if not @refuses_links { return [] }
-  top = @root.stat(".") catch e { fail :unreadable(path, e.reason) }
-  var seen: List<io.Stat?> = [top], way = ""
-  for part in path.split('/') {
-    if not way.is_empty() { way.push('/') }
-    way.add(part)
-    found = @root.stat(way) catch e {
-      // A handle that's restricted to certain names refuses their folders, and any link.
-      if e.reason is :denied and way != path { continue }
-      fail :unreadable(path, e.reason)
-    }
-
-    stat = found else break
-    if stat.kind == :link { fail :link_forbidden(path) }
-    seen.push(stat)
-  }
-
-  seen
-}
-
 // Returns the bytes of each name in a folder, or none if the folder is absent. The marked call only
 // allows files, so this always asks the root.
 pub fn Files.list(edit self, folder: Name) -> List<List<u8>>? fails Problem {
@@ -181,7 +154,7 @@ pub fn Files.list(edit self, folder: Name) -> List<List<u8>>? fails Problem {
       or (any Files.stat_in_root returned one {
         any Files.stat_in_root returned other { one != other }
       })
-      or (old @refuses_links and (fails :changed(_) or Files.check_way failed _))
+      or (old @refuses_links and (fails :changed(_) or has_link_check_failed()))
   }
 
   claim if succeeds {
@@ -196,23 +169,32 @@ pub fn Files.list(edit self, folder: Name) -> List<List<u8>>? fails Problem {
 
   path = "{folder}"
   if not folder.is_in_root() { fail :outside_root(path) }
-  way = @check_way(path)
+  names = @without_links(path, files => files.list_in_root(path)) catch Absent(_) { return none }
+  names.map(name => system.raw_name_bytes(name))
+}
 
+// This is a failure and not a result, so that no second look for links follows it.
+type Absent {}
+
+// A listing can miss names, with no error, if a deploy switches its folder for another and empties
+// it, or renames a file into it. The first changes the folder's id, and the second its time.
+fn Files.list_in_root(edit self, path: Str) -> List<Text> fails Problem | Absent {
   // If this fails, then the listing says why, or else it won't match the second look.
   earlier = @stat_in_root(path) catch _ { none }
   names = @root.list_names(path) catch error {
-    // As for a file, it takes two lookups to show that a folder is absent.
-    is_gone = error.reason is :missing and earlier is none
-    if is_gone and not (@has_broken_link(path) catch _ { true }) { return none }
+    if @is_folder_absent(path, earlier, error) { fail Absent {} }
     fail @problem_in_root(path, error)
   }
 
-  // A listing can miss names, with no error, if a deploy switches its folder for another and
-  // empties it, or renames a file into it. The first changes the folder's id, and the second its
-  // time.
   later = @stat_in_root(path) catch error { fail @problem_in_root(path, error) }
-  if later is none or later != earlier or @check_way(path) != way { fail :changed(path) }
-  names.map(name => system.raw_name_bytes(name))
+  if later is none or later != earlier { fail Problem.changed(path) }
+  names
+}
+
+// As for a file, it takes two lookups to show that a folder is absent. They're the look that found
+// `earlier`, and the listing that failed with `error`.
+fn Files.is_folder_absent(edit self, path: Str, earlier: io.Stat?, error: io.Error) -> Bool {
+  earlier is none and error.reason is :missing and not (@has_broken_link(path) catch _ { true })
 }
 
 // Says whether nothing has this name, or that of a folder on the way. It says no in any doubt,
@@ -235,7 +217,7 @@ pub fn Files.is_absent(edit self, name: Name) -> Bool {
     if @outside.get(name) is some(file) {
       is_missing(file, ".") and not (name.is_in_root() and @has_broken_link(path))
     } else if name.is_in_root() {
-      _ = @check_way(path)
+      @refuse_links(path)
       is_missing(@root, path) and not @has_broken_link(path)
     } else {
       false
@@ -271,17 +253,17 @@ fn Files.dangles(edit self, link: Str) -> Bool {
 }
 
 // Returns none if the file has more than `max_bytes` bytes.
-pub fn Files.read(self, name: Name, max_bytes: Size) -> Text? fails Problem {
+pub fn Files.read(edit self, name: Name, max_bytes: Size) -> Text? fails Problem {
   claim never uses files except [
     grants.Readable.read_text,
     grants.Readable.read_bytes_at,
     grants.Readable.stat,
   ]
 
-  claim before grants.Readable.read_text(handle, below) { @leads_to(name, handle, below) }
+  claim before grants.Readable.read_text(handle, below) { (old self).leads_to(name, handle, below) }
   claim before grants.Readable.read_text(_, _, asked) { asked == max_bytes }
   claim before grants.Readable.read_bytes_at(handle, below, _, count) {
-    @leads_to(name, handle, below) and count == 0
+    (old self).leads_to(name, handle, below) and count == 0
   }
 
   // The result is what was read. A file that can be read is only refused by a check for links.
@@ -294,22 +276,21 @@ pub fn Files.read(self, name: Name, max_bytes: Size) -> Text? fails Problem {
     }
   }
 
-  claim if @outside.has(name) or name.is_in_root() {
+  claim if (old @outside).has(name) or name.is_in_root() {
     succeeds
       or grants.Readable.read_text failed _
-      or (@refuses_links
-        and not @outside.has(name)
-        and (fails :changed(_) or Files.check_way failed _))
+      or (old @refuses_links
+        and not (old @outside).has(name)
+        and (fails :changed(_) or has_link_check_failed()))
   }
 
   path = "{name}"
   if @outside.get(name) is some(file) {
     read_within(file, ".", max_bytes) catch e { fail :unreadable(path, e.reason) }
   } else if name.is_in_root() {
-    way = @check_way(path)
-    contents = read_within(@root, path, max_bytes) catch e { fail @problem_in_root(path, e) }
-    if @check_way(path) != way { fail :changed(path) }
-    contents
+    @without_links(path, files => {
+      read_within(files.root, path, max_bytes) catch e { fail files.problem_in_root(path, e) }
+    })
   } else {
     fail :outside_root(path)
   }
@@ -325,28 +306,6 @@ fn read_within(handle: grants.Readable, below: Str, max_bytes: Size) -> Text? {
   }
 }
 
-// The handle says `denied` both of a link that leaves the root and of a file's permissions. An
-// operator can rule out the second, if we point to the link.
-fn Files.problem_in_root(self, path: Str, error: io.Error) -> Problem {
-  claim result is :link_refused(_) | :unreadable(_, _)
-
-  if error.reason is :denied and @has_link(path) { return :link_refused(path) }
-  :unreadable(path, error.reason)
-}
-
-// This only chooses between two messages, so a name that can't be looked up counts as no link.
-fn Files.has_link(self, path: Str) -> Bool {
-  var prefix = ""
-  for part in path.split('/') {
-    prefix.add(part)
-    stat = @root.stat(prefix) catch _ { return false }
-    if stat?.kind == :link { return true }
-    prefix.push('/')
-  }
-
-  false
-}
-
 // A name stands for the file that the marked call gave for it, or else for that path in the root.
 spec fn Files.leads_to(self, name: Name, handle: grants.Readable, below: Str) -> Bool {
   if @outside.get(name) is some(file) {
@@ -355,6 +314,9 @@ spec fn Files.leads_to(self, name: Name, handle: grants.Readable, below: Str) ->
     identical(handle, @root) and name.is_in_root() and below == name.text()
   }
 }
+
+// A look for links found one, or couldn't be made.
+spec fn has_link_check_failed() -> Bool { Way.refuse_link failed _ or Files.way_to failed _ }
 
 spec fn is_version_of(version: Version, stat: io.Stat) -> Bool {
   stat.kind == :file
