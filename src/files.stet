@@ -1,5 +1,5 @@
 // The only module that touches the disk.
-part links
+part absence, links
 
 import grants
 import io
@@ -38,6 +38,16 @@ pub fn Files.add_outside(edit self, take name: Name, take file: Frozen<grants.Re
   }
 
   _ = @outside.put(name, file)
+}
+
+// How a file is reached: by the handle that the marked call gave for its name, or by the root's.
+type Route = allowed(Frozen<grants.Readable>) | root
+
+// Every lookup and read of a file starts here. The marked call wins, even for a name in the root.
+fn Files.route(self, name: Name) -> Route fails Problem {
+  if @outside.get(name) is some(file) { return :allowed(file) }
+  if not name.is_in_root() { fail :outside_root("{name}") }
+  :root
 }
 
 // Two names for one file have the same id, whether they differ by a link or by case. Once the file
@@ -88,13 +98,12 @@ pub fn Files.identify(edit self, name: Name) -> Version fails Problem {
   }
 
   path = "{name}"
-  found = if @outside.get(name) is some(file) {
-    file.stat(".") catch e { fail :unreadable(path, e.reason) }
-  } else if name.is_in_root() {
-    @refuse_links(path)
-    @stat_in_root(path) catch e { fail @problem_in_root(path, e) }
-  } else {
-    fail :outside_root(path)
+  found = match @route(name) {
+    :allowed(file) => file.stat(".") catch e { fail :unreadable(path, e.reason) }
+    :root => {
+      @refuse_links(path)
+      @stat_in_root(path) catch e { fail @problem_in_root(path, e) }
+    }
   }
 
   stat = found else fail :unreadable(path, :missing)
@@ -191,67 +200,6 @@ fn Files.list_in_root(edit self, path: Str) -> List<Text> fails Problem | Absent
   names
 }
 
-// As for a file, it takes two lookups to show that a folder is absent. They're the look that found
-// `earlier`, and the listing that failed with `error`.
-fn Files.is_folder_absent(edit self, path: Str, earlier: io.Stat?, error: io.Error) -> Bool {
-  earlier is none and error.reason is :missing and not (@has_broken_link(path) catch _ { true })
-}
-
-// Says whether nothing has this name, or that of a folder on the way. It says no in any doubt,
-// since the file is then included as any other is, and that reports the fault.
-pub fn Files.is_absent(edit self, name: Name) -> Bool {
-  claim never uses files except [grants.Readable.exists, grants.Readable.stat, grants.Readable.open]
-  claim before grants.Readable.exists(handle, below) { (old self).leads_to(name, handle, below) }
-
-  // Nothing is absent unless its own handle says so twice. A name that may not be read has no
-  // handle.
-  claim if result { grants.Readable.exists.calls.size == 2 }
-  claim if result {
-    every grants.Readable.exists returned is_there { not is_there }
-  }
-
-  claim if result { grants.Readable.exists returned false }
-
-  path = "{name}"
-  {
-    if @outside.get(name) is some(file) {
-      is_missing(file, ".") and not (name.is_in_root() and @has_broken_link(path))
-    } else if name.is_in_root() {
-      @refuse_links(path)
-      is_missing(@root, path) and not @has_broken_link(path)
-    } else {
-      false
-    }
-  } catch _ {
-    false
-  }
-}
-
-// A lookup that has followed a link to the old release finds nothing if a deploy then removes that.
-// The link has been switched by then, so one deploy can't spoil two lookups.
-fn is_missing(handle: grants.Readable, below: Str) -> Bool {
-  not handle.exists(below) and not handle.exists(below)
-}
-
-// Says whether a link is why `path` led to nothing. The disk says `missing` of that too, so we look
-// at the last thing on the way that does exist.
-fn Files.has_broken_link(edit self, path: Str) -> Bool {
-  var way = path
-  loop {
-    // The handle refuses a folder that's outside the root, or that isn't among its names.
-    found = @root.stat(way) catch io.Error { reason: :denied, .. } { return false }
-    if found is some(stat) { return stat.kind == :link and (way == path or @dangles(way)) }
-    (folder, some(_)) = way.cut_last('/') else return false
-    way = folder
-  }
-}
-
-// We may be allowed to pass through a folder that we may not open.
-fn Files.dangles(edit self, link: Str) -> Bool {
-  _ = @root.open(link) catch error { return error.reason != :denied }
-  false
-}
-
 // Returns none if the file has more than `max_bytes` bytes.
 pub fn Files.read(edit self, name: Name, max_bytes: Size) -> Text? fails Problem {
   claim never uses files except [
@@ -285,14 +233,11 @@ pub fn Files.read(edit self, name: Name, max_bytes: Size) -> Text? fails Problem
   }
 
   path = "{name}"
-  if @outside.get(name) is some(file) {
-    read_within(file, ".", max_bytes) catch e { fail :unreadable(path, e.reason) }
-  } else if name.is_in_root() {
-    @without_links(path, files => {
+  match @route(name) {
+    :allowed(file) => read_within(file, ".", max_bytes) catch e { fail :unreadable(path, e.reason) }
+    :root => @without_links(path, files => {
       read_within(files.root, path, max_bytes) catch e { fail files.problem_in_root(path, e) }
     })
-  } else {
-    fail :outside_root(path)
   }
 }
 
