@@ -2,6 +2,7 @@
 // list and not on the call stack, so that the caller's depth limit is the only one.
 import ./errors { Problem }
 import ./files { FileId, Files, Version, bytes_read }
+import ./identity { Lookalike, is_same_file }
 import ./names { Name }
 import ./origins { Origin, Place, chain_to, includes_in }
 import ./pasting {
@@ -49,11 +50,6 @@ type Matches { folder: Name, names: List<List<u8>>, taken: Size, kind: IncludeKi
 // The line that was read last. If another file is open below this one, that's its include.
 fn OpenFile.origin(self) -> Origin {
   Origin { file: @label, line: @lines_read, included_by: @included_by }
-}
-
-// Says whether this is the file `name`, which was just found to have `id`.
-fn OpenFile.is_same(self, edit files: Files, name: Name, id: FileId) -> Bool fails Problem {
-  @name == name or (@version.id == id and files.still_has(@name, id))
 }
 
 pub data Line { text: Text, file: Name, origin: Origin }
@@ -150,37 +146,8 @@ pub fn Chain.enter(edit self, edit files: Files, take name: Name, kind: IncludeK
   version = files.identify(name)
 
   // A cycle that closes just past the limit is still a cycle, and a higher limit wouldn't help.
-  for start, file in @open {
-    invariant every Files.identify(_, looked_up) returned seen {
-      looked_up != name or seen.id == version.id
-    }
-
-    invariant every at in 0..start {
-      @open[at].name != name and (@open[at].version.id != version.id or has_gone(@open[at]))
-    }
-
-    // For `include_once`, a file that looks just like an open one is a cycle, even if that one's
-    // name has gone.
-    is_known = kind == :once and file.version == version
-    if is_known or file.is_same(edit files, name, version.id) {
-      prove every disk: Snapshot {
-        if has_read_from(disk) and @is_on(disk) {
-          in_file(disk, name, kind, @steps(), @depth_limit)
-            == [Finding { what: :cycle(chain[start..]), chain }]
-        }
-      }
-
-      fail :cycle(@open[start..].map(each => each.origin().place()))
-    }
-  }
-
-  prove was_seen(name, version.id)
-  prove every Files.identify(_, looked_up) returned seen {
-    looked_up != name or seen.id == version.id
-  }
-
-  prove every file in @open {
-    file.name != name and (not was_seen(name, file.version.id) or has_gone(file))
+  if @find_open(edit files, name, version, kind) is some(start) {
+    fail :cycle(@open[start..].map(file => file.origin().place()))
   }
 
   // This comes after the search for a cycle, since an open file has been read too.
@@ -270,6 +237,51 @@ pub fn Chain.enter(edit self, edit files: Files, take name: Name, kind: IncludeK
   }
 
   Source { kind: :read, name: label, included_by }
+}
+
+// Returns the depth at which the file `name`, which was just found at this version, is open.
+fn Chain.find_open(
+  self,
+  edit files: Files,
+  name: Name,
+  version: Version,
+  kind: IncludeKind,
+) -> Size? fails Problem {
+  claim if fails problem { Files.identify failed problem }
+  claim every Files.identify(_, looked_up) returned _ { looked_up != name }
+
+  // The file that it finds is this one, and none above that is.
+  claim if succeeds and result is some(depth) {
+    @open.get(depth) is some(file)
+      and (file.name == name
+        or (kind == :once and file.version == version)
+        or (file.version.id == version.id and was_seen(file.name, version.id)))
+  }
+
+  claim if succeeds {
+    every at in 0..(result else @open.size) {
+      @open[at].name != name and (@open[at].version.id != version.id or has_gone(@open[at]))
+    }
+  }
+
+  // If nothing changes on the disk, the ids alone decide.
+  claim every disk: Snapshot {
+    if has_read_from(disk) and @is_on(disk) and disk.id_of(name) == :found(version.id) {
+      succeeds and result == @steps().find_where(step => step.id == version.id)
+    }
+  }
+
+  lookalike: Lookalike = if kind == :once { :same_file } else { :another_file }
+  for depth, file in @open {
+    invariant every Files.identify(_, looked_up) returned _ { looked_up != name }
+    invariant every at in 0..depth {
+      @open[at].name != name and (@open[at].version.id != version.id or has_gone(@open[at]))
+    }
+
+    if is_same_file(edit files, name, version, file.name, file.version, lookalike) { return depth }
+  }
+
+  none
 }
 
 // Lists the folder of `name`, whose last part is the current line's `pattern`. The matches then

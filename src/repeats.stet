@@ -1,6 +1,7 @@
 // Remembers which files a load has read, so that `include_once` can skip them.
 import ./errors { Problem }
 import ./files { FileId, Files, Version }
+import ./identity { is_same_file }
 import ./names { Name }
 import ./pasting { Snapshot, has_read_from }
 
@@ -10,6 +11,7 @@ pub type ReadFiles {
   by_id: Map<FileId, ReadFile>,  // Only the latest file to have an id can still have it.
 }
   claim every _, file in @by_id { @labels.has(names.from_root(file.label, :escaped).text()) }
+  claim every id, file in @by_id { file.version.id == id }
 
 type ReadFile { label: Text, version: Version }
 
@@ -65,17 +67,11 @@ pub fn ReadFiles.has(self, edit files: Files, name: Name, version: Version) -> B
     }
   }
 
+  // Only a file with this name or this id can be the same one.
   if @labels.has("{name}") { return true }
   earlier = @by_id.get(version.id) else return false
-
-  // The id alone proves nothing, since a new file may have been given it. The name that was read
-  // shows that it's the same file, even after an edit.
-  if files.still_has(names.from_root(earlier.label, :escaped), version.id) { return true }
-
-  // This is either that file or a new one that looks just like it, so a skip might lose its
-  // settings and a read might repeat them.
-  if earlier.version == version { fail :changed("{name}") }
-  false
+  earlier_name = names.from_root(earlier.label, :escaped)
+  is_same_file(edit files, name, version, earlier_name, earlier.version, :in_doubt)
 }
 
 pub spec fn ReadFiles.ids(self) -> [FileId] { @by_id.keys() }
