@@ -29,6 +29,9 @@ pub fn from_root(path: Str, spelling: Spelling) -> Name {
   Name { is_absolute: false, climbs: 0, parts: [] }.resolve(path, spelling)
 }
 
+// Returns the name that's shown as `text`.
+pub fn from_text(text: Str) -> Name { from_root(text, :escaped) }
+
 // Resolves a path that starts in this file's folder.
 pub fn Name.beside(self, path: Str, spelling: Spelling) -> Name {
   claim terminates
@@ -161,7 +164,7 @@ proof fn repeat_starts_with(part: Str, count: Int) {
 
 // A name's text is enough to remember it by.
 pub proof fn text_resolves(name: Name) {
-  claim from_root(name.text(), :escaped) == name
+  claim from_text(name.text()) == name
 
   start = Spot { is_absolute: name.is_absolute, climbs: name.climbs }
   joined = name.parts.join("/")

@@ -40,7 +40,7 @@ test "a path is in the root exactly if it never climbs above it" (segments: List
   name = from_root(path, each(Spelling.all))
   expect name.is_in_root() == not has_left
   expect name.parts.size - name.climbs == depth
-  expect from_root("{name}", :escaped) == name
+  expect from_text("{name}") == name
 }
 
 test "an escape character stands for a byte in an escaped path, and for itself in a literal one" {

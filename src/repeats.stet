@@ -10,7 +10,7 @@ pub type ReadFiles {
   labels: Set<Text>,
   by_id: Map<FileId, ReadFile>,  // Only the latest file to have an id can still have it.
 }
-  claim every _, file in @by_id { @labels.has(names.from_root(file.label, :escaped).text()) }
+  claim every _, file in @by_id { @labels.has(names.from_text(file.label).text()) }
   claim every id, file in @by_id { file.version.id == id }
 
 type ReadFile { label: Text, version: Version }
@@ -70,7 +70,7 @@ pub fn ReadFiles.has(self, edit files: Files, name: Name, version: Version) -> B
   // Only a file with this name or this id can be the same one.
   if @labels.has("{name}") { return true }
   earlier = @by_id.get(version.id) else return false
-  earlier_name = names.from_root(earlier.label, :escaped)
+  earlier_name = names.from_text(earlier.label)
   is_same_file(edit files, name, version, earlier_name, earlier.version, :in_doubt)
 }
 
@@ -84,8 +84,5 @@ pub spec fn ReadFiles.is_on(self, disk: Snapshot) -> Bool {
 
   (every name: Name {
     if @has_name(name) { disk.id_of(name) is :found(id) and @by_id.has(id) }
-  })
-    and every id, file in @by_id {
-      disk.id_of(names.from_root(file.label, :escaped)) == :found(id)
-    }
+  }) and every id, file in @by_id { disk.id_of(names.from_text(file.label)) == :found(id) }
 }
