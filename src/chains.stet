@@ -7,7 +7,7 @@ import ./names { Name }
 import ./origins { Origin, Place, chain_to, includes_in }
 import ./pasting {
   Finding, Snapshot, Step, as_limited, as_picked_up, as_what, has_read_from, in_file, in_line,
-  in_lines, in_matches, in_pattern, only_sources, places, without_repeats, in_contents,
+  in_lines, in_matches, in_pattern, only_sources, places, without_repeats, in_contents, on_reading,
 }
 import ./patterns { Pattern }
 import ./repeats { ReadFiles }
@@ -141,8 +141,6 @@ pub fn Chain.enter(edit self, edit files: Files, take name: Name, kind: IncludeK
     }
   }
 
-  spec chain = places(@steps())
-  label = "{name}"
   version = files.identify(name)
 
   // A cycle that closes just past the limit is still a cycle, and a higher limit wouldn't help.
@@ -151,92 +149,14 @@ pub fn Chain.enter(edit self, edit files: Files, take name: Name, kind: IncludeK
   }
 
   // This comes after the search for a cycle, since an open file has been read too.
+  proof skips_or_reads(self, name, version.id, kind)
   if kind == :once and @already_read.has(edit files, name, version) {
-    prove every disk: Snapshot {
-      if has_read_from(disk) and @is_on(disk) {
-        @unrepeated(in_file(disk, name, kind, @steps(), @depth_limit) + @to_come(disk))
-          == [Finding { what: :source(:skipped, label), chain }] + @unrepeated(@to_come(disk))
-      }
-    }
-
     return @source(:skipped, name)
   }
 
-  prove every disk: Snapshot {
-    if has_read_from(disk) and @is_on(disk) {
-      @unrepeated(in_file(disk, name, kind, @steps(), @depth_limit) + @to_come(disk))
-        == @unrepeated(in_contents(disk, name, version.id, @steps(), @depth_limit) + @to_come(disk))
-    }
-  }
-
-  if @open.size > @depth_limit { fail :too_deep(label, @depth_limit) }
-
-  contents = files.read(name, @bytes_left) else fail :too_large(label, @size_limit)
-  @bytes_left -= contents.size
-  @already_read.add(name, version)
-
-  lines = contents.lines().map(line => copy line)
-  included_by = @open.last().map(parent => Frozen.of(parent.origin()))
-
-  // The files above the new one stay as they are.
-  prove includes_in(included_by) == places_of(@open)
-  @open.push(OpenFile { version, name, label, lines, lines_read: 0, included_by })
-  prove every depth in 0..@open.size { identical(@open[..depth], (old @open)[..depth]) }
-
-  // The file's size and its source are found first, and then all that's now to come.
-  prove includes_in(included_by) == chain
-  prove every disk: Snapshot {
-    if has_read_from(disk) and (old self).is_on(disk) {
-      in_contents(disk, old name, version.id, (old self).steps(), @depth_limit)
-          + (old self).to_come(disk)
-        == [Finding { what: :intake(old name, contents.size), chain }]
-          + [Finding { what: :source(:read, label), chain }]
-          + [Finding { what: :opened(version.id), chain }]
-          + @to_come(disk)
-    }
-  }
-
-  prove every disk: Snapshot {
-    if has_read_from(disk) and (old self).is_on(disk) {
-      (old self).unrepeated(
-        in_file(disk, old name, kind, (old self).steps(), @depth_limit) + (old self).to_come(disk)
-      )
-        == [Finding { what: :intake(old name, contents.size), chain }]
-          + [Finding { what: :source(:read, label), chain }]
-          + @unrepeated(@to_come(disk))
-    }
-  } by {
-    pasting.after_reading(
-      old name,
-      contents.size,
-      version.id,
-      chain,
-      @to_come(disk),
-      (old @already_read).ids(),
-    )
-  }
-
-  prove every disk: Snapshot {
-    only_sources(
-      [Finding { what: :intake(old name, contents.size), chain }]
-        + [Finding { what: :source(:read, label), chain }]
-        + @unrepeated(@to_come(disk))
-    )
-      == [Finding { what: :source(:read, label), chain }]
-        + only_sources(@unrepeated(@to_come(disk)))
-  }
-
-  prove every disk: Snapshot {
-    as_limited(
-      [Finding { what: :intake(old name, contents.size), chain }]
-        + [Finding { what: :source(:read, label), chain }]
-        + @unrepeated(@to_come(disk)),
-      old @bytes_left,
-      @size_limit,
-    ) == @limited(@to_come(disk))
-  }
-
-  Source { kind: :read, name: label, included_by }
+  if @open.size > @depth_limit { fail :too_deep("{name}", @depth_limit) }
+  contents = files.read(name, @bytes_left) else fail :too_large("{name}", @size_limit)
+  @push(name, version, contents)
 }
 
 // Returns the depth at which the file `name`, which was just found at this version, is open.
@@ -282,6 +202,45 @@ fn Chain.find_open(
   }
 
   none
+}
+
+// Opens a file that has just been read, and returns its source.
+fn Chain.push(edit self, take name: Name, version: Version, contents: Str) -> Source {
+  proved require @open.size <= @depth_limit and contents.size <= @bytes_left
+  proved require every file in @open { file.name != name }
+
+  claim every disk: Snapshot {
+    if (old self).is_on(disk) and disk.has_file(old name, version.id, contents) {
+      found = in_contents(disk, old name, version.id, (old self).steps(), old @depth_limit)
+      @carries_on(old self, disk, found, result)
+    }
+  }
+
+  @bytes_left -= contents.size
+  @already_read.add(name, version)
+
+  label = "{name}"
+  lines = contents.lines().map(line => copy line)
+  included_by = @open.last().map(parent => Frozen.of(parent.origin()))
+
+  // The files above the new one stay as they are.
+  prove includes_in(included_by) == places(@steps())
+  @open.push(OpenFile { version, name, label, lines, lines_read: 0, included_by })
+  prove every depth in 0..@open.size { identical(@open[..depth], (old @open)[..depth]) }
+
+  // What's in the file is its size and its source, and then its lines, which are now to come.
+  prove every disk: Snapshot {
+    if disk.has_file(old name, version.id, contents) {
+      in_contents(disk, old name, version.id, (old self).steps(), @depth_limit)
+          + (old self).to_come(disk)
+        == on_reading(old name, contents.size, version.id, places((old self).steps()))
+          + @to_come(disk)
+    }
+  }
+
+  proof takes_in(old self, self, old name, version.id, contents.size)
+
+  Source { kind: :read, name: label, included_by }
 }
 
 // Lists the folder of `name`, whose last part is the current line's `pattern`. The matches then
@@ -573,5 +532,42 @@ pub spec fn Chain.has_unread(self, line: Written) -> Bool {
     file.label == line.place.file
       and line.place.line > file.lines_read
       and file.lines.get(line.place.line - 1) == some(line.text)
+  }
+}
+
+// An include of a file that closes no cycle comes to a skip, or else to what's in the file.
+proof fn skips_or_reads(chain: Chain, name: Name, id: FileId, kind: IncludeKind) {
+  claim every disk: Snapshot {
+    if disk.id_of(name) == :found(id) and chain.steps().find_where(step => step.id == id) is none {
+      found = in_file(disk, name, kind, chain.steps(), chain.depth_limit)
+      chain.unrepeated(found + chain.to_come(disk))
+        == if kind == :once and chain.already_read.ids().has(id) {
+          [Finding { what: :source(:skipped, name.text()), chain: places(chain.steps()) }]
+            + chain.unrepeated(chain.to_come(disk))
+        } else {
+          chain.unrepeated(
+            in_contents(disk, name, id, chain.steps(), chain.depth_limit) + chain.to_come(disk)
+          )
+        }
+    }
+  }
+}
+
+// Reading a file takes its size from the bytes that are left, and picks up its source.
+proof fn takes_in(was: Chain, now: Chain, name: Name, id: FileId, size: Int) {
+  spec read_ids = was.already_read.ids()
+  spec chain = places(was.steps())
+
+  require now.already_read.ids() == if read_ids.has(id) { read_ids } else { read_ids + [id] }
+  require now.bytes_left == was.bytes_left - size and now.size_limit == was.size_limit
+
+  claim every disk: Snapshot {
+    all = on_reading(name, size, id, chain) + now.to_come(disk)
+    was.limited(all) == now.limited(now.to_come(disk))
+      and only_sources(was.unrepeated(all))
+        == [Finding { what: :source(:read, name.text()), chain }]
+          + only_sources(now.unrepeated(now.to_come(disk)))
+  } by {
+    pasting.after_reading(name, size, id, chain, now.to_come(disk), read_ids)
   }
 }

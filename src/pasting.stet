@@ -35,6 +35,10 @@ spec fn Snapshot.listing_of(self, folder: Name) -> Listing {
   @listings.get(folder) else :found(none)
 }
 
+pub spec fn Snapshot.has_file(self, name: Name, id: FileId, contents: Str) -> Bool {
+  @id_of(name) == :found(id) and @text_of(name) is :found(text) and text == contents
+}
+
 // Every answer so far has been this disk's. Some disk is like that, unless one name has had two
 // different answers, as when a file is rewritten between two includes of it.
 pub spec fn has_read_from(disk: Snapshot) -> Bool {
@@ -184,12 +188,17 @@ pub spec fn in_contents(
   }
 
   match disk.text_of(name) {
-    :found(text) => [Finding { what: :intake(name, text.size), chain }]
-      + [Finding { what: :source(:read, name.text()), chain }]
-      + [Finding { what: :opened(id), chain }]
+    :found(text) => on_reading(name, text.size, id, chain)
       + in_lines(disk, name, id, text.lines(), 0, above, limit)
     :refused(problem) => [Finding { what: as_what(problem), chain }]
   }
+}
+
+// What's found as a file is read, ahead of its lines.
+pub spec fn on_reading(name: Name, size: Int, id: FileId, chain: [Place]) -> [Finding] {
+  [Finding { what: :intake(name, size), chain }]
+    + [Finding { what: :source(:read, name.text()), chain }]
+    + [Finding { what: :opened(id), chain }]
 }
 
 // All that's found in a file's lines, once `done` of them have been read.
@@ -304,12 +313,7 @@ pub proof fn after_reading(
   rest: [Finding],
   read_ids: [FileId],
 ) {
-  spec intake = Finding { what: :intake(name, size), chain }
-  spec source = Finding { what: :source(:read, name.text()), chain }
-  spec opened = Finding { what: :opened(id), chain }
-
-  claim without_repeats([intake] + [source] + [opened] + rest, read_ids)
-    == [intake]
-      + [source]
+  claim without_repeats(on_reading(name, size, id, chain) + rest, read_ids)
+    == on_reading(name, size, id, chain)[..2]
       + without_repeats(rest, if read_ids.has(id) { read_ids } else { read_ids + [id] })
 }
