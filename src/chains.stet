@@ -29,7 +29,9 @@ pub type Chain {
   }
 
   // The includes that a file remembers are the lines at which the files above it have stopped.
-  claim every depth, file in @open { includes_in(file.included_by) == places_of(@open[..depth]) }
+  claim every depth, file in @open {
+    includes_in(file.included_by) == places(steps_of(@open[..depth]))
+  }
 
   // An origin names the file that was read.
   claim every file in @open { file.label == file.name.text() }
@@ -82,7 +84,7 @@ pub fn Chain.enter(edit self, edit files: Files, take name: Name, kind: IncludeK
   // file. What a name led to during an earlier call is no evidence.
   claim if fails :cycle(includes) {
     any start, file in old @open {
-      includes == places_of((old @open)[start..])
+      includes == places((old self).steps()[start..])
         and (file.name == old name
           or (kind == :once and Files.identify(_, old name) returned file.version)
           or (was_seen(file.name, file.version.id) and was_seen(old name, file.version.id)))
@@ -326,9 +328,6 @@ pub fn Chain.next(edit self) -> Next? {
 
   // The line's file is still open, and so is each file that led to it.
   claim @open.size <= old @open.size and ids_of(@open) == ids_of((old @open)[..@open.size])
-  claim if result is some(:line(line)) {
-    includes_in(line.origin.included_by) + [line.origin.place()] == places_of(@open)
-  }
 
   // No open file is taken for another.
   claim every disk: Snapshot {
@@ -346,6 +345,7 @@ pub fn Chain.next(edit self) -> Next? {
     }
   }
 
+  // A line's or a match's origin is where the open files have stopped.
   claim if result is some(:line(line)) {
     chain_to(line.origin) == places(@steps()) and @is_at_line()
   }
@@ -387,9 +387,7 @@ pub fn Chain.next(edit self) -> Next? {
   none
 }
 
-spec fn places_of(open: [OpenFile]) -> [Place] {
-  open.map(file => Place { file: file.label, line: file.lines_read })
-}
+// The claims above are written in these terms.
 
 spec fn was_seen(name: Name, id: FileId) -> Bool {
   any Files.identify(_, looked_up) returned version { looked_up == name and version.id == id }
@@ -534,6 +532,8 @@ pub spec fn Chain.has_unread(self, line: Written) -> Bool {
       and file.lines.get(line.place.line - 1) == some(line.text)
   }
 }
+
+// `Chain.enter` and `Chain.push` are proved with these two lemmas.
 
 // An include of a file that closes no cycle comes to a skip, or else to what's in the file.
 proof fn skips_or_reads(chain: Chain, name: Name, id: FileId, kind: IncludeKind) {
