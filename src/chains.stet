@@ -1,5 +1,6 @@
 // The files that are being read: the top file, the one that it's including, and so on. They're in a
 // list and not on the call stack, so that the caller's depth limit is the only one.
+import grants
 import ./errors { Problem }
 import ./files { FileId, Files, Version, bytes_read }
 import ./identity { Lookalike, is_same_file }
@@ -72,6 +73,9 @@ pub fn Chain.enter(edit self, edit files: Files, take name: Name, kind: IncludeK
   claim before Files.read { old @open.size <= old @depth_limit }
   claim if succeeds { bytes_read() + @bytes_left == old @bytes_left }
   claim bytes_read() <= old @bytes_left
+  claim before grants.Readable.read_text(_, _, max_bytes) {
+    bytes_read() + max_bytes <= old @bytes_left
+  }
 
   // A file that's already open is a cycle, by any name, unless it has gone from its own since then.
   claim every file in old @open {
@@ -257,6 +261,7 @@ pub fn Chain.find_matches(
   proved require @is_at_line()
   claim @depth_limit == old @depth_limit and @size_limit == old @size_limit
   claim before Files.list { bytes_read() == 0 }
+  claim before Files.list { Files.list never failed _ }
   claim bytes_read() + @bytes_left == old @bytes_left
     or (fails :too_large(_, _) and Files.list called)
 

@@ -86,6 +86,7 @@ pub fn expand(
     fail Error { problem, chain: [] }
   })
 
+  prove bytes_read() + chain.bytes_left == size_limit
   while chain.next() is some(next) {
     invariant Chain.next.calls.size + chain.work_left() <= size_limit
     invariant every written: Written {
@@ -104,6 +105,7 @@ pub fn expand(
     invariant every at, written in written_as { says(written, assignments[at]) }
     invariant chain.depth_limit == depth_limit and chain.size_limit == size_limit
     invariant bytes_read() + chain.bytes_left == size_limit
+    invariant Files.list never failed _
     invariant every disk: Snapshot {
       if has_read_from(disk) {
         chain.is_on(disk)
@@ -126,6 +128,7 @@ pub fn expand(
           fail error_at(origin, problem)
         })
 
+        prove bytes_read() + chain.bytes_left == size_limit
         continue
       }
     }
@@ -188,6 +191,7 @@ fn include(
   claim if succeeds { chain.work_left() <= (old chain).work_left() }
   claim if succeeds { bytes_read() + chain.bytes_left == old chain.bytes_left }
   claim bytes_read() <= old chain.bytes_left or (fails :too_large(_, _) and Files.list called)
+  claim if succeeds { Files.list never failed _ }
 
   claim if succeeds {
     every line: Written {
