@@ -52,9 +52,7 @@ fn describe(assignment: Assignment) -> Text {
     :extend(items) => "added {write_value(:list(items))}"
   }
 
-  line = "{assignment.origin.place()} {action}"
-  include = assignment.origin.included_by else return line
-  "{line} (included by {include.value})"
+  with_includes("{assignment.origin.place()} {action}", assignment.origin.included_by)
 }
 
 // The origin of each text that `items_after` lists.

@@ -2,7 +2,7 @@
 part explaining, getters
 
 import ./errors { Error, error_at }
-import ./origins { Origin, Place, chain_to }
+import ./origins { Origin, Place, chain_to, with_includes }
 import ./sources { Source }
 import ./syntax { write_value }
 import ./values { Change, Value }

@@ -39,6 +39,12 @@ pub fn Origin.chain(self) -> List<Place> {
 
 pub fn describe_chain(chain: [Place]) -> Text { chain.map(place => "{place}").join(" -> ") }
 
+// Follows `words` about a file with the includes that led to it, unless it's the top file.
+pub fn with_includes(take words: Text, included_by: Frozen<Origin>?) -> Text {
+  include = included_by else return words
+  "{words} (included by {include.value})"
+}
+
 // The includes that led to a file, starting in the top file. Their number is the file's depth.
 pub spec fn includes_in(included_by: Frozen<Origin>?) -> [Place] {
   include = included_by else return []

@@ -1,5 +1,5 @@
 // What a load picked up, what it looked for in vain, and what it skipped.
-import ./origins { Origin, Place, describe_file, includes_in }
+import ./origins { Origin, Place, describe_file, includes_in, with_includes }
 
 pub table SourceKind | words: Str {
   read               | "read"
@@ -21,8 +21,6 @@ pub fn Source.chain(self) -> List<Place> {
 
 Source is Shown {
   fn text(self) -> Text {
-    line = "{@kind.words} {describe_file(@name)}"
-    include = @included_by else return line
-    "{line} (included by {include.value})"
+    with_includes("{@kind.words} {describe_file(@name)}", @included_by)
   }
 }

@@ -1,6 +1,8 @@
 // Errors, origins and explanations end up in logs, where a file's name mustn't start a new line.
 import layers
-import ./helpers { load, load_error, make_link, new_loader, write_top }
+import system
+import ./helpers { error_of, load, load_error, make_link, new_loader, write_top }
+import ./meddling { Meddler, Rename }
 
 with layers
 
@@ -21,8 +23,8 @@ table Piece | exact: Str | shown: Str {
 
 type Pieces = List<Piece> where it.size <= 6
 
-// All that can be said about the files in a folder: each problem, an origin, an explanation and
-// what was picked up.
+// All that can be said about the files in a folder: each problem but `not_set`, which names no
+// file, and an origin, an explanation and what was picked up.
 fn words_about(folder: Str) -> List<Text> {
   layers.fake_folder("config/{folder}", [
     ("top", "include base\nport = 81"),
@@ -31,19 +33,30 @@ fn words_about(folder: Str) -> List<Text> {
     ("bad", "port"),
     ("optional", "include_if_exists gone\ninclude gone*\ninclude bas*"),
     ("clash", "include base\nport += [81]"),
+    ("pattern", "include bas*"),
   ])
 
   make_link("{folder}/link", "/etc")
   var loader = new_loader()
   var errors = ["gone", "link", "loop", "bad", "clash"].map(file => load_error("{folder}/{file}"))
   errors.push(load_error("../{folder}"))
-  _ = loader.load("{folder}/top", depth_limit: 0) catch error { errors.push(error) }
-  _ = loader.load("{folder}/top", size_limit: 25) catch error { errors.push(error) }
+  errors.push(error_of(() => loader.load("{folder}/top", depth_limit: 0)))
+  errors.push(error_of(() => loader.load("{folder}/top", size_limit: 25)))
+
+  var careful = new_loader(refuse_links: true)
+  errors.push(error_of(() => careful.load("{folder}/link")))
+
+  // A file is added to the folder as it's listed, which is call 3.
+  layers.fake_folder("new", [("notes", "")])
+  added = Rename { at: 3, from: "new/notes", to: system.any_path("config/{folder}/notes") }
+  with Fs = Meddler { renames: [added] } { errors.push(load_error("{folder}/pattern")) }
 
   config = load("{folder}/top")
   _ = config.list("port") catch error { errors.push(error) }
   origin = config.get("port")?.origin() else panic("it's set")
-  expect errors.size == 9 and origin.file == "{folder}/top"
+  expect errors.size == 11 and origin.file == "{folder}/top"
+  expect errors.any(error => error.problem == :link_forbidden("{folder}/link"))
+  expect errors.any(error => error.problem == :changed(folder))
 
   errors.flat_map(error => ["{error}", "{error.problem}"])
     + ["{origin}", "{origin.place()}", config.explain("port")]
