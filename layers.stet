@@ -50,7 +50,8 @@ pub fn Loader.new(take root: grants.Readable, refuse_links: Bool = false) -> Loa
 
 // Lets an include of `path` read `file`, which is a handle for one file anywhere. The path is
 // absolute, or starts at the root. It may name a link in the root that leads out of it. A second
-// call for the same path replaces the first.
+// call for the same path replaces the first. It counts both as an include writes it, and as a
+// listing spells it.
 //
 // Nothing beside that file is allowed, so each outside file that it includes needs its own call.
 pub restricted fn Loader.allow_outside(edit self, path: Str, take file: grants.Readable) {
@@ -65,7 +66,8 @@ pub restricted fn Loader.allow_outside(edit self, path: Str, take file: grants.R
   for spelling in Spelling.all { @files.add_outside(from_root(path, spelling), shared_file) }
 }
 
-// Loads the file `top`, which is named from the root. Each call reads the files afresh.
+// Loads the file `top`, which is named from the root, as an argument or a listing spells it. Each
+// call reads the files afresh.
 //
 // The top file has depth 0, and a file that it includes has depth 1. No file is read at a depth
 // greater than `depth_limit`. The files may have `size_limit` bytes in all, and one counts each
@@ -88,7 +90,7 @@ pub fn Loader.load(
   claim bytes_read() <= size_limit
     or (fails Error { problem: :too_large(_, _), .. } and Files.list called)
 
-  // So is one that fails, which may have been fetched and isn't counted.
+  // A listing that fails is the last too, since it may have been fetched and isn't counted.
   claim before Files.list { Files.list never failed _ }
   claim before chains.Chain.enter { Files.list never failed _ }
 

@@ -18,7 +18,7 @@ import ./syntax { IncludeKind }
 pub type Chain {
   pub readonly depth_limit: Size,
   pub readonly size_limit: Size,
-  pub readonly bytes_left: Size,  // what the files that have been read leave of the size limit
+  pub readonly bytes_left: Size,  // what the reads and listings so far leave of the size limit
   open: List<OpenFile>,
   pub readonly already_read: ReadFiles,
 }
@@ -85,7 +85,8 @@ pub fn Chain.enter(edit self, edit files: Files, take name: Name, kind: IncludeK
   }
 
   // No cycle is made up. It starts at this very name, or at one that this call saw lead to the same
-  // file. What a name led to during an earlier call is no evidence.
+  // file. What a name led to during an earlier call is no evidence, except that `include_once`
+  // takes a lookalike for the open file.
   claim if fails :cycle(includes) {
     any start, file in old @open {
       includes == places((old self).steps()[start..])

@@ -54,8 +54,9 @@ fn Files.route(self, name: Name) -> Route fails Problem {
 // is removed or replaced, its id may be given to another.
 pub data FileId { device: Int, inode: Int }
 
-// A file as it was when it was looked up. The size and the time change if it's edited, and they
-// tell it from a later file that's given its id.
+// A file as it was when it was looked up. An edit usually changes the size or the time, and a later
+// file that's given its id usually differs in them too. Neither has to, so two equal versions may
+// still be two files.
 pub data Version { id: FileId, size: Int, modified: system.FileTime }
 
 // Finds a file without reading it.
@@ -67,7 +68,7 @@ pub fn Files.identify(edit self, name: Name) -> Version fails Problem {
 
   claim never fails :cycle(_)
 
-  // The file that's identified is the one that `read` will read.
+  // The file that's identified is the one that `read` will read. Any other lookup is for links.
   claim before grants.Readable.stat(handle, below) {
     (old self).leads_to(name, handle, below)
       or Files.stat_in_root failed _
@@ -130,15 +131,15 @@ pub fn Files.still_has(edit self, name: Name, id: FileId) -> Bool fails Problem 
   now.id == id
 }
 
-// Only `open` sees where a link leads. It's kept for links, since a handle that's restricted to
-// certain names refuses it.
+// Looks up what `path` leads to. Only `open` follows a link, but a handle that's restricted to
+// certain names refuses that call, so nothing but a link is opened.
 fn Files.stat_in_root(edit self, path: Str) -> io.Stat? {
   stat = try @root.stat(path)
   if stat.kind == :link { @root.open(path).stat() } else { stat }
 }
 
 // Returns the bytes of each name in a folder, or none if the folder is absent. The marked call only
-// allows files, so this always asks the root.
+// allows files, so a folder needs no `route`.
 pub fn Files.list(edit self, folder: Name) -> List<List<u8>>? fails Problem {
   claim never uses files except [
     grants.Readable.list_names,
@@ -270,7 +271,7 @@ spec fn is_version_of(version: Version, stat: io.Stat) -> Bool {
     and version.modified == stat.modified
 }
 
-// All that the disk has handed over so far, from files and from listings.
+// All that the disk has handed over so far, from files and from listings that `list` returned.
 pub spec fn bytes_read() -> Int {
   grants.Readable.read_text.calls.sum(call => call.result?.size else 0)
     + Files.list.calls.sum(call => if call.result is some(some(names)) {

@@ -28,8 +28,8 @@ pub fn Setting.origin(self) -> Origin {
 pub type Config {
   settings: Map<Text, Setting>,
 
-  // Each file that was read, each optional file that was absent and each pattern that matched
-  // nothing, in the order in which they were met.
+  // Each file that was read, each optional file that was absent, each pattern that matched nothing
+  // and each file that `include_once` skipped, in the order in which they were met.
   pub readonly sources: List<Source>,
 }
 

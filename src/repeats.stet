@@ -45,7 +45,8 @@ pub fn ReadFiles.add(edit self, name: Name, version: Version) {
   @by_id[version.id] = ReadFile { label, version }
 }
 
-// Says whether the file `name`, which was just found at this version, is one of these.
+// Says whether the file `name`, which was just found at this version, is one of these. It fails
+// if it can't tell.
 pub fn ReadFiles.has(self, edit files: Files, name: Name, version: Version) -> Bool fails Problem {
   claim if @has_name(name) { succeeds and result }
   claim if succeeds and result {

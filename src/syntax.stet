@@ -124,7 +124,7 @@ fn parse_text(edit input: Scanner, delimiters: AsciiSet) -> Text {
   if input.eat("\"") { parse_quoted(edit input) } else { parse_bare(edit input, delimiters) }
 }
 
-// A # only starts a comment after a blank, so that a URL keeps its fragment.
+// A # only starts a comment at the start or after a blank, so that a URL keeps its fragment.
 fn parse_bare(edit input: Scanner, delimiters: AsciiSet) -> Text {
   start = input.offset()
   var may_start_comment = true

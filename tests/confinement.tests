@@ -84,7 +84,7 @@ test "a broken link is reported as unreadable" {
 test "a link that's swapped in during a load can't lead out of the root" {
   var turn = 0
   while is_attacked_at(turn) { turn += 1 }
-  expect turn >= 24  // Each of two files is looked up twice, and there are six ways to swap it.
+  expect turn >= 36  // There are six lookups, and six ways to swap a name at each.
 }
 
 fn is_attacked_at(turn: Int) -> Bool {
@@ -99,7 +99,7 @@ fn is_attacked_at(turn: Int) -> Bool {
 test "a link that's swapped in for a pattern's folder or a match can't lead out of the root" {
   var turn = 0
   while is_listing_attacked_at(turn) { turn += 1 }
-  expect turn >= 42  // There are seven lookups, and six ways to swap a name at each.
+  expect turn >= 54  // There are nine lookups, and six ways to swap a name at each.
 }
 
 fn is_listing_attacked_at(turn: Int) -> Bool {
