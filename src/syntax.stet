@@ -7,10 +7,13 @@ pub type Statement =
   | include(kind: IncludeKind, path: Text)
   | assign(key: Text, change: Change)
 
-pub table IncludeKind | word: Str {
-  plain               | "include"
-  optional            | "include_if_exists"
-  once                | "include_once"
+pub type IncludeKind = plain | optional | once
+
+table include_kind(word: Str) -> IncludeKind? {
+  "include"           => some(:plain)
+  "include_if_exists" => some(:optional)
+  "include_once"      => some(:once)
+  else                => none
 }
 
 // The message never quotes the line, which may hold a secret.
@@ -48,15 +51,13 @@ fn is_finished(edit input: Scanner) -> Bool {
   input.is_at_end() or input.peek_byte() == '#'
 }
 
-fn parse_statement(edit input: Scanner) -> Statement {
+// As a call, this makes a load of many short settings 1% slower.
+inline fn parse_statement(edit input: Scanner) -> Statement {
   key = input.eat_while(key_characters)
   if key.is_empty() { fail Malformed { message: "expected a key or an include" } }
   input.skip_while(blanks)
 
-  for kind in IncludeKind.all {
-    if key == kind.word { return :include(kind, parse_path(edit input, key)) }
-  }
-
+  if include_kind(key) is some(kind) { return :include(kind, parse_path(edit input, key)) }
   is_set = input.eat("=")
   if not is_set and not input.eat("+=") {
     fail Malformed { message: "expected = or += after the key" }
