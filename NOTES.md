@@ -33,6 +33,7 @@
 - An absolute path, or a path or link that climbs out of the root, counts as outside even if it ends in the root.
   A hard link in the root counts as a file in the root.
 - The top file is confined like any include.
+- The latest marked call for a name decides which file it stands for.
 - A file that the marked call allowed can't include its neighbors, unless they're allowed too.
 - If an allowed name is in the root, as a link that leads out is, the marked file is read for it. But that name
   only matches a pattern if the root's folder has it.
@@ -44,31 +45,39 @@
   The top file's name, and each name in an origin, a source or an error, is spelled as by
   `system.decode_file_name`. The marked call's path counts in both spellings, which only differ if it has a
   character from U+10FE80 to U+10FEFF.
+- A source has the name that was asked for, from the root, even if it was skipped as another name for a file.
+- In the text of an error, an origin, a source or an explanation, a newline in a file's name is shown as `\n`, and
+  a carriage return as `\r`, so a name can't forge a line in a log. The names in their fields are exact.
 - A `*` isn't special in the name of a match, or in that of the including file's folder.
 
 ### When two names are one file
+- `include_once` judges each match of a pattern when its turn comes.
 - On a disk that ignores case, names that only differ in case are one file.
 - If a file is replaced while it's being read, an include of that name is still a cycle. So is an `include_once`
   of any file with the inode, size and time that it had.
-- Under any name but the one that it was read by, even one that was skipped before, a replaced file's new version
-  is another file. A file that's edited in place is still the same file, as long as the last name that it was read
-  by leads to it.
+- A file that's replaced still counts as read under the name that it was read by. By any other name, even one that
+  was skipped before, the new version is another file. A file that's edited in place is still the same file, as
+  long as the last name that it was read by leads to it.
 - A name that leads to the inode that it did before is taken to lead to the same file, even if it was replaced
   twice meanwhile.
 
 ### Which error is reported
 - A loop is a cycle if all its files are within the depth limit. A longer one is reported as too deep.
-- An absent file or a pattern with no match is never too deep.
+- An absent file, a skipped one or a pattern with no match is never too deep. A skipped file adds nothing to the
+  load's size.
 - Only ordinary files are read, so including a folder or a pipe is an error.
 - If a folder on the way to an optional file is really a file, that's an error and not absence.
 - A file that's removed just after a load has listed or found it is an error, even for `include_if_exists`. So is
   an `include_once` of a file that was read and then removed.
-- A file that would pass the size limit is too large even if it's also malformed or isn't UTF-8. One that's over
-  its handle's own limit, as from `grants.readable_files`, is unreadable and not too large.
+- A file that would pass the size limit is too large even if it's also malformed or isn't UTF-8. But if it
+  also can't be found, may not be read, closes a cycle or is too deep, that's reported instead. One that's over its
+  handle's own limit, as from `grants.readable_files`, is unreadable and not too large.
 
 ### Lines and values
 - A key may be set twice in one file, and a later layer may turn a text into a list or back.
 - Keys are case-sensitive and flat, so `log` and `log.level` are unrelated.
 - A line with an ASCII control character, other than a tab, is refused.
-- A backslash is an ordinary character in an unquoted text, so the `"` of a `\"` there counts toward a pair.
+- A line is malformed if an unquoted value, item or path would end, at a comment or at a list's `,` or `]`, after
+  an odd number of `"`, and the line has another `"` later. A backslash is an ordinary character in an unquoted
+  text, so the `"` of a `\"` there counts toward that number.
 - A Bool is written `true` or `false`, and nothing else.
