@@ -7,6 +7,9 @@ type Way { path: Str, stats: List<io.Stat?> }
 
 // Fails if the program refuses links, and there's one on the way to `path`.
 fn Files.refuse_links(self, path: Str) fails Problem {
+  claim if not @refuses_links { succeeds and grants.Readable.stat never called }
+  claim if fails problem { problem is :link_forbidden(_) | :unreadable(_, _) }
+
   if @refuses_links { @way_to(path).refuse_link() }
 }
 

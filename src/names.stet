@@ -171,6 +171,7 @@ pub proof fn text_resolves(name: Name) {
   walks_down(start, name.parts)
   prove walked(start, joined.parts('/')) == name.spot()
   if name.is_absolute {
+    // The leading slash only adds an empty segment.
     prove name.text().parts('/') == [""] + joined.parts('/')
   } else if name.climbs > 0 {
     walks_up(0, name.climbs, joined)
